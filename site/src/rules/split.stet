@@ -1,0 +1,87 @@
+// One round of allocation: seats go to the highest quotients, until they run out or a tie decides.
+import ./quotient { Method, Quotient, Seats, Total, order_is_transitive }
+
+part proofs/split
+
+// A list or an alliance, with the seats that it has been awarded.
+pub data Share { votes: Total, seats: Seats }
+
+pub type Split {
+  pub readonly method: Method,
+  pub readonly seats: Seats,
+  pub readonly shares: List<Share>,
+  // The seats that await a tie-break.
+  pub readonly open: Seats,
+  // The highest quotient that wasn't awarded a seat.
+  pub readonly bar: Quotient,
+}
+  // Seats awarded plus seats awaiting a tie-break equal the seats available.
+  claim @shares.sum(share => share.seats) + @open == @seats
+  // A quotient has a seat just if it beats the bar, so equal quotients always fare the same.
+  claim every share in @shares { is_cut_at(@method, share, @bar) }
+  // Seats are only left open if there are too few for those who tie, or if nobody has a vote.
+  claim @bar.votes == 0 or @shares.count(share => share.next(@method).ties(@bar)) > @open
+
+// The quotient with which it competes for another seat.
+pub fn Share.next(self, method: Method) -> Quotient { method.quotient(@votes, @seats) }
+
+pub spec fn is_cut_at(method: Method, share: Share, bar: Quotient) -> Bool {
+  not share.next(method).beats(bar)
+    and (share.seats == 0 or method.quotient(share.votes, share.seats - 1).beats(bar))
+}
+
+// All who share the highest quotient get a seat together or not at all, so their order never
+// counts.
+pub fn Split.new(method: Method, seats: Seats, votes: [Total]) -> Split {
+  claim result.method == method and result.seats == seats and result.shares.size == votes.size
+  claim every i in 0..votes.size { result.shares[i].votes == votes[i] }
+
+  var shares = votes.map(own => Share { votes: own, seats: 0 })
+  var open = seats
+  var bar = highest_next(method, shares)
+  loop {
+    invariant shares.size == votes.size and every i in 0..votes.size { shares[i].votes == votes[i] }
+    invariant shares.sum(share => share.seats) + open == seats
+    invariant every share in shares { is_cut_at(method, share, bar) }
+    invariant bar.votes == 0 or any share in shares { share.next(method).ties(bar) }
+    decreases open
+
+    leaders = shares.count(share => share.next(method).ties(bar))
+    if bar.votes == 0 or leaders > open { return Split { method, seats, shares, open, bar } }
+    shares = award(method, shares, bar)
+    open -= leaders
+    spec passed = bar
+    bar = highest_next(method, shares)
+    proof bar_falls(method, shares, passed, bar)
+  }
+}
+
+// Whether the contender at this position takes part in a tie-break.
+pub fn Split.is_tied(self, at: Size) -> Bool {
+  require at < @shares.size
+
+  @open > 0 and @shares[at].next(@method).ties(@bar)
+}
+
+fn highest_next(method: Method, shares: [Share]) -> Quotient {
+  claim every share in shares { not share.next(method).beats(result) }
+  claim result.votes == 0 or any share in shares { share.next(method) == result }
+
+  var best = method.quotient(0, 0)
+  for share in shares {
+    if share.next(method).beats(best) { best = share.next(method) }
+  }
+
+  best
+}
+
+fn award(method: Method, shares: [Share], bar: Quotient) -> List<Share> {
+  proved require bar.votes > 0 and every share in shares { is_cut_at(method, share, bar) }
+  claim every share in result { is_cut_below(method, share, bar) }
+  claim result.sum(share => share.seats)
+    == shares.sum(share => share.seats) + shares.count(share => share.next(method).ties(bar))
+
+  shares.map(share => {
+    if share.next(method).ties(bar) { Share { ..share, seats: share.seats + 1 } } else { share }
+  })
+}
