@@ -1,0 +1,96 @@
+// The whole count: seats go first to alliances, and then to the lists within each.
+import ./quotient { Method, Seats, Total, Votes, max_lists }
+import ./split { Split }
+
+// The votes of each list in an alliance. A list that stands alone is a bloc of one.
+pub type Bloc = List<Votes> where it.size <= max_lists
+
+pub data Election { method: Method, seats: Seats, blocs: List<Bloc> }
+
+// Where a list is in an Election.
+pub data Position { bloc: Size, member: Size }
+
+pub fn Election.has(self, at: Position) -> Bool {
+  at.bloc < @blocs.size and at.member < @blocs[at.bloc].size
+}
+
+pub fn Election.votes(self, at: Position) -> Votes {
+  require @has(at)
+
+  @blocs[at.bloc][at.member]
+}
+
+pub fn Election.positions(self) -> List<Position> {
+  var all = List<Position>()
+  for bloc, members in @blocs {
+    for member in 0..members.size { all.push(Position { bloc, member }) }
+  }
+
+  all
+}
+
+pub fn total(bloc: Bloc) -> Total {
+  claim result == bloc.sum(votes => votes)
+
+  bloc.sum(votes => Int(votes))
+}
+
+pub type Count {
+  pub readonly election: Election,
+  pub readonly among: Split,
+  pub readonly within: List<Split>,
+}
+  claim @among.method == @election.method and @among.seats == @election.seats
+  claim @among.shares.size == @election.blocs.size and @within.size == @election.blocs.size
+  // Each bloc competes with all its votes, and its lists then share just the seats that it won.
+  claim every i, bloc in @election.blocs {
+    @among.shares[i].votes == total(bloc)
+      and is_split_of(@within[i], @election.method, @among.shares[i].seats, bloc)
+  }
+
+pub spec fn is_split_of(split: Split, method: Method, seats: Seats, bloc: Bloc) -> Bool {
+  split.method == method
+    and split.seats == seats
+    and split.shares.size == bloc.size
+    and every i in 0..bloc.size { split.shares[i].votes == bloc[i] }
+}
+
+pub fn Count.new(take election: Election) -> Count {
+  claim result.election == election
+
+  among = Split(election.method, election.seats, election.blocs.map(total))
+  var within = List<Split>()
+  for i, bloc in election.blocs {
+    within.push(Split(election.method, among.shares[i].seats, bloc.map(votes => Total(votes))))
+  }
+
+  Count { election, among, within }
+}
+
+// The seats that a list has whatever a tie-break decides.
+pub fn Count.seats(self, at: Position) -> Seats {
+  require @election.has(at)
+
+  @within[at.bloc].shares[at.member].seats
+}
+
+// Whether a tie-break could give the list one more seat. That may be a tie with one of its allies,
+// or its bloc's tie for a seat that this list is next in line for.
+pub fn Count.is_tied(self, at: Position) -> Bool {
+  require @election.has(at)
+
+  inner = @within[at.bloc]
+  is_next_in_line = inner.shares[at.member].next(inner.method).ties(inner.bar)
+  is_next_in_line and (inner.open > 0 or @among.is_tied(at.bloc))
+}
+
+pub fn Count.awarded(self) -> Int {
+  @within.sum(inner => inner.shares.sum(share => Int(share.seats)))
+}
+
+// The seats that await a tie-break, whether it's among the blocs or within one.
+pub fn Count.open(self) -> Int {
+  claim @awarded() + result == @election.seats
+
+  @among.open + @within.sum(inner => Int(inner.open))
+}
