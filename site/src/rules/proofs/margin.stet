@@ -1,0 +1,110 @@
+part of margin
+
+spec fn falls_short_below(count: Count, at: Position, seats: Int, votes: Int) -> Bool {
+  every other: Count {
+    if differ_only_at(count.election, other.election, at) and other.election.votes(at) < votes {
+      other.seats(at) < seats
+    }
+  }
+}
+
+spec fn is_enough_from(count: Count, at: Position, seats: Int, votes: Int) -> Bool {
+  every other: Count {
+    if differ_only_at(count.election, other.election, at) and other.election.votes(at) >= votes {
+      other.seats(at) >= seats
+    }
+  }
+}
+
+proof fn one_recount_settles_a_side(count: Count, tried: Count, at: Position, seats: Int) {
+  require differ_only_at(count.election, tried.election, at)
+
+  spec votes = tried.election.votes(at)
+  claim if tried.seats(at) >= seats { is_enough_from(count, at, seats, votes) }
+  claim if tried.seats(at) < seats { falls_short_below(count, at, seats, votes + 1) }
+
+  prove every other: Count {
+    if differ_only_at(count.election, other.election, at) and other.election.votes(at) >= votes {
+      other.seats(at) >= tried.seats(at)
+    }
+  } by {
+    more_votes_never_hurt(tried, other, at)
+  }
+
+  prove every other: Count {
+    if differ_only_at(count.election, other.election, at) and other.election.votes(at) <= votes {
+      other.seats(at) <= tried.seats(at)
+    }
+  } by {
+    more_votes_never_hurt(other, tried, at)
+  }
+}
+
+// A contender loses nothing when its votes grow, or when there are more seats to share. If it did,
+// the bar would have risen, and then too few quotients would reach the bar to fill the seats.
+proof fn split_is_monotone(before: Split, after: Split, at: Size) {
+  require after.method == before.method and after.seats >= before.seats
+  require at < before.shares.size and after.shares.size == before.shares.size
+  require after.shares[at].votes >= before.shares[at].votes
+  require every i, share in before.shares { i == at or after.shares[i].votes == share.votes }
+  claim after.shares[at].seats >= before.shares[at].seats
+
+  method = before.method
+  if after.shares[at].seats < before.shares[at].seats {
+    bar_has_risen(method, before.shares[at], after.shares[at], before.bar, after.bar)
+    prove every i in 0..after.shares.size {
+      reach(method, after.shares[i], after.bar) <= before.shares[i].seats
+    } by {
+      if i != at {
+        fewer_reach(method, before.shares[i], after.shares[i], before.bar, after.bar)
+      }
+    }
+
+    sum_of_reaches(method, before.shares, after.shares, after.bar)
+  }
+}
+
+// How many of a share's quotients are at or above the bar.
+spec fn reach(method: Method, share: Share, bar: Quotient) -> Int {
+  share.seats + if share.next(method).ties(bar) { 1 } else { 0 }
+}
+
+proof fn bar_has_risen(method: Method, was: Share, now: Share, old_bar: Quotient, bar: Quotient) {
+  require is_cut_at(method, was, old_bar) and is_cut_at(method, now, bar)
+  require now.votes >= was.votes and now.seats < was.seats
+  claim bar.beats(old_bar) and bar.votes > 0
+
+  lost = method.quotient(was.votes, was.seats - 1)
+  is_at_least(now.next(method), lost)
+  order_is_transitive(now.next(method), lost, old_bar)
+  order_is_transitive(bar, now.next(method), old_bar)
+}
+
+proof fn fewer_reach(method: Method, was: Share, now: Share, old_bar: Quotient, bar: Quotient) {
+  require is_cut_at(method, was, old_bar) and is_cut_at(method, now, bar)
+  require now.votes == was.votes and bar.beats(old_bar)
+  claim reach(method, now, bar) <= was.seats
+
+  order_is_transitive(bar, old_bar, was.next(method))
+  if now.seats > was.seats {
+    gained = method.quotient(now.votes, now.seats - 1)
+    is_at_least(was.next(method), gained)
+    order_is_transitive(bar, was.next(method), gained)
+  }
+}
+
+proof fn is_at_least(a: Quotient, b: Quotient) {
+  require a.votes >= b.votes and a.divisor <= b.divisor
+  claim not b.beats(a)
+}
+
+proof fn sum_of_reaches(method: Method, was: [Share], now: [Share], bar: Quotient) {
+  require now.size == was.size
+  require every i in 0..now.size { reach(method, now[i], bar) <= was[i].seats }
+  claim now.sum(share => share.seats) + now.count(share => share.next(method).ties(bar))
+    <= was.sum(share => share.seats)
+
+  if now.size > 0 {
+    sum_of_reaches(method, was[..was.size - 1], now[..now.size - 1], bar)
+  }
+}
