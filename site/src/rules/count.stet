@@ -67,6 +67,16 @@ pub fn Count.new(take election: Election) -> Count {
   Count { election, among, within }
 }
 
+// Seats are shared once among the blocs, and once within each.
+pub type Round = among | within(bloc: Size)
+
+pub fn Count.split(self, round: Round) -> read Split {
+  match round {
+    :among => @among
+    :within(bloc) => @within[bloc]
+  }
+}
+
 // The seats that a list has whatever a tie-break decides.
 pub fn Count.seats(self, at: Position) -> Seats {
   require @election.has(at)

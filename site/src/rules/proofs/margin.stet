@@ -64,11 +64,6 @@ proof fn split_is_monotone(before: Split, after: Split, at: Size) {
   }
 }
 
-// How many of a share's quotients are at or above the bar.
-spec fn reach(method: Method, share: Share, bar: Quotient) -> Int {
-  share.seats + if share.next(method).ties(bar) { 1 } else { 0 }
-}
-
 proof fn bar_has_risen(method: Method, was: Share, now: Share, old_bar: Quotient, bar: Quotient) {
   require is_cut_at(method, was, old_bar) and is_cut_at(method, now, bar)
   require now.votes >= was.votes and now.seats < was.seats
@@ -90,21 +85,5 @@ proof fn fewer_reach(method: Method, was: Share, now: Share, old_bar: Quotient, 
     gained = method.quotient(now.votes, now.seats - 1)
     is_at_least(was.next(method), gained)
     order_is_transitive(bar, was.next(method), gained)
-  }
-}
-
-proof fn is_at_least(a: Quotient, b: Quotient) {
-  require a.votes >= b.votes and a.divisor <= b.divisor
-  claim not b.beats(a)
-}
-
-proof fn sum_of_reaches(method: Method, was: [Share], now: [Share], bar: Quotient) {
-  require now.size == was.size
-  require every i in 0..now.size { reach(method, now[i], bar) <= was[i].seats }
-  claim now.sum(share => share.seats) + now.count(share => share.next(method).ties(bar))
-    <= was.sum(share => share.seats)
-
-  if now.size > 0 {
-    sum_of_reaches(method, was[..was.size - 1], now[..now.size - 1], bar)
   }
 }
