@@ -1,0 +1,65 @@
+// What the volunteers have entered. Numbers are kept as they were typed, so that a mistake can be
+// shown and mended, and is never counted as something else.
+import json { Json }
+import unicode
+import ./quotient { max_lists }
+
+// Alliances are lettered from A, and there are enough for every list to have a partner.
+pub type Alliance = Int where 0 <= it < max_lists / 2
+
+pub fn alliance_name(alliance: Alliance) -> Text { "Alliance {letter(alliance)}" }
+
+pub fn letter(alliance: Alliance) -> Char { Char(u8(alliance) + 'A') }
+
+// Red, green and blue, as in 0xff8800.
+pub type Color = Int where 0 <= it <= 0xffffff
+
+const new_colors: List<Color> = [
+  0xd63a3a, 0x2668c5, 0x2c7a45, 0xf08c1a, 0x8455b8, 0x17a2a8, 0xd9b921, 0xd1569b, 0x86603f,
+  0x7fb83a,
+]
+
+pub data Entry { name: Text = "", votes: Text = "", alliance: Alliance? = none, color: Color }
+pub Entry is Json
+
+pub type Entries = List<Entry> where it.size <= max_lists
+
+pub data Sheet {
+  title: Text = "",
+  seats: Text = "",
+  method: quotient.Method = :hagenbach_bischoff,
+  entries: Entries = [],
+}
+
+pub Sheet is Json
+
+pub fn Sheet.blank() -> Sheet {
+  var sheet = Sheet {}
+  for _ in 0..3 { sheet.add_list() }
+  sheet
+}
+
+pub fn Sheet.is_full(self) -> Bool { @entries.size == max_lists }
+
+pub fn Sheet.add_list(edit self) {
+  if @is_full() { return }
+  least_used = new_colors.min_by(color => @entries.count(entry => entry.color == color))
+  @entries.push(Entry { color: least_used else panic("there are no colors") })
+}
+
+pub fn Sheet.name_of(self, row: Size) -> Text {
+  name = unicode.trim(@entries[row].name)
+  if name.is_empty() { "List {row + 1}" } else { name }
+}
+
+// The alliances that a list can join, which are those in use and one new one.
+pub fn Sheet.alliance_choices(self) -> List<Alliance> {
+  var choices = List<Alliance>(), has_new = false
+  for alliance in 0..max_lists / 2 {
+    is_used = @entries.any(entry => entry.alliance == Alliance(alliance))
+    if is_used or not has_new { choices.push(alliance) }
+    if not is_used { has_new = true }
+  }
+
+  choices
+}

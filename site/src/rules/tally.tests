@@ -1,0 +1,44 @@
+fn sheet_of(votes: [Text], seats: Str = "5") -> Sheet {
+  Sheet { seats, entries: votes.map(text => Entry { votes: text, color: 0 }) }
+}
+
+expect read_sheet(sheet_of(["5", "1.200"])) is :stopped(:bad_votes("List 2"))
+expect read_sheet(sheet_of(["1000000000"])) is :stopped(:bad_votes("List 1"))
+expect read_sheet(sheet_of(["5"], seats: each("0", "201", "x"))) is :stopped(:bad_seats)
+expect read_sheet(sheet_of(["5"], seats: " ")) is :stopped(:no_seats)
+expect read_sheet(sheet_of(["0", ""])) is :stopped(:no_votes)
+expect read_sheet(sheet_of([])) is :stopped(:no_votes)
+
+type FewAlliances = Int where 0 <= it <= 2
+type Rows = List<(Votes, FewAlliances?)> where it.size <= 30
+
+test "each list is counted once, with its own votes, and with just its allies" (rows: Rows) {
+  if rows.all(row => row.0 == 0) { return }
+  var sheet = sheet_of(rows.map(row => "{row.0}"))
+  for i, row in rows { sheet.entries[i].alliance = row.1.map(it => Alliance(it)) }
+  :counted(tally) = read_sheet(sheet) else panic("the sheet wasn't counted")
+
+  numbers = tally.positions().map(at => tally.party(at).number)
+  expect numbers.sorted() == List.filled_by(rows.size, i => i + 1)
+  for at in tally.positions() {
+    (votes, alliance) = rows[tally.party(at).number - 1]
+    expect tally.count.election.votes(at) == votes
+    for other in tally.positions() {
+      are_allies = alliance is not none and alliance == rows[tally.party(other).number - 1].1
+      expect (at.bloc == other.bloc) == (are_allies or at == other)
+    }
+  }
+}
+
+test "likely slips are pointed out" {
+  var sheet = sheet_of(["5", "", "0"])
+  sheet.entries[0].name = "Grüne"
+  sheet.entries[2].name = " GRÜNE"
+  sheet.entries[0].alliance = 1
+  expect warnings(sheet) == [
+    "No votes are entered for List 2, so this result is provisional.",
+    "Alliance B has only Grüne, which is counted as standing alone.",
+    "List 3 repeats the name GRÜNE.",
+  ]
+  expect warnings(sheet_of(["5", "0"])).is_empty()
+}
