@@ -1,0 +1,24 @@
+.page { max-width: 96rem; margin: 0 auto; padding: 0 clamp(1rem, 2.5vw, 2.5rem) 4rem }
+
+.masthead {
+  display: flex;
+  flex-wrap: wrap;
+  align-items: end;
+  justify-content: space-between;
+  gap: 0.75rem 2rem;
+  padding: 1.5rem 0 1.25rem;
+}
+
+h1 { color: var(--primary-text); font-size: clamp(1.6rem, 3vw, 2.3rem); font-weight: 700; letter-spacing: -0.035em }
+h2 { overflow-wrap: anywhere }
+
+main, .results { display: grid; grid-template-columns: minmax(0, 1fr); align-content: start; gap: 2rem 2.5rem }
+.results { container-type: inline-size }
+.empty { min-height: 20rem; align-content: center; border: 1px dashed var(--border); font-size: 1rem }
+
+@media screen and (min-width: 64rem) {
+  main { grid-template-columns: 22.5rem minmax(0, 1fr) }
+
+  /* The padding leaves room for focus rings, which a box that scrolls would cut off. */
+  .inputs { position: sticky; top: 1rem; align-self: start; max-height: calc(100dvh - 2rem); margin: 0 -4px; padding: 0 4px; overflow-y: auto }
+}

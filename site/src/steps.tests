@@ -1,0 +1,23 @@
+// Steps that the page tests share.
+import json
+import test_tabs { BrowserTab, css, open_tab }
+import ./rules/sheet { Alliance, Entry, Sheet }
+
+// Opens the page on a saved sheet. Each list is a name, its votes and its alliance.
+pub fn open_count(seats: Int, lists: [(Text, Int, Alliance?)]) -> BrowserTab {
+  entries = lists.map(((name, votes, alliance)) => Entry {
+    name,
+    votes: "{votes}",
+    alliance,
+    color: 0x2668c5,
+  })
+
+  tab = open_tab("/")
+  tab.store(:local, "sheet", json.encode(Sheet { seats: "{seats}", entries }))
+  tab.reload()
+  tab
+}
+
+pub fn legend(tab: BrowserTab) -> Text { tab.texts(css(".legend li")).join(", ") }
+
+pub const example_seats = "SP 4, Grüne 1, GLP 1, Mitte 2, Dorfliste 0, FDP 3, SVP 4"

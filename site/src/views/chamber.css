@@ -1,0 +1,14 @@
+.legend { display: flex; flex-wrap: wrap; justify-content: center; gap: 0.4rem; padding: 0; list-style: none }
+
+.legend li {
+  display: flex;
+  gap: 0.4em;
+  max-width: 100%;
+  margin: 0;
+  padding: 0.2rem 0.65rem;
+  border: 1px solid var(--border);
+  border-radius: 1rem;
+}
+
+.legend b { white-space: nowrap }
+.balance { color: var(--muted-foreground); font-size: 0.85rem; text-align: center }

@@ -1,0 +1,24 @@
+import ../rules/tally { Tally }
+import ./paint { Name }
+
+pub view Chamber(tally: Tally) {
+  count = tally.count
+
+  <section class="part" aria-labelledby="chamber-title">
+    <h2 id="chamber-title">"The chamber"</h2>
+    <ul class="legend">
+      for at in tally.positions() key tally.party(at).number {
+        party = tally.party(at)
+        <li>
+          <Name name={party.name} colors={[party.color]}/>
+          <b>
+            " {count.seats(at)}" if count.is_tied(at) { " or {count.seats(at) + 1}" }
+          </b>
+        </li>
+      }
+    </ul>
+    <p class="balance">
+      "{count.awarded()} awarded + {count.open()} awaiting a tie-break = {count.election.seats} available"
+    </p>
+  </section>
+}

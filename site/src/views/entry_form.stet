@@ -1,0 +1,119 @@
+import icons { Icon }
+import ../desk
+import ../rules/quotient { Method }
+import ../rules/sheet { Color, Entry, letter }
+import ../rules/tally { read_seats, read_votes }
+
+table about(method: Method) -> Str {
+  :hagenbach_bischoff    => "Divides by 1, 2, 3… It’s the usual Swiss method, and gives the same seats as D’Hondt."
+  :sainte_lague          => "Divides by 1, 3, 5… It favors neither large lists nor small ones."
+  :modified_sainte_lague => "Divides by 1.4, 3, 5… That makes a first seat harder to win."
+}
+
+pub view EntryForm() {
+  live seats = desk.current.seats
+
+  fn add_list() {
+    desk.change(it => it.add_list())
+    Window.focus("name-{desk.current.entries.size}")
+  }
+
+  <section class="part" aria-labelledby="entry-title">
+    <h2 id="entry-title">"The count"</h2>
+    <label>
+      "Election"
+      <input
+        value={desk.current.title}
+        placeholder="Commune and date"
+        on.input={desk.change(it => it.title = value)}
+      />
+    </label>
+    <div class="settings">
+      <label>
+        "Seats"
+        <input
+          id="seats"
+          inputmode="numeric"
+          autocomplete="off"
+          aria-invalid={not @seats.is_blank() and read_seats(@seats) is none}
+          value={@seats}
+          on.input={desk.change(it => it.seats = value)}
+        />
+      </label>
+      <label>
+        "Method"
+        <select value={desk.current.method} on.change={desk.change(it => it.method = value)}>
+          for method in Method.all { <option value={method.name}>{method.title}</option> }
+        </select>
+      </label>
+    </div>
+    <p class="note">{about(desk.current.method)}</p>
+    <div class="entries" tabindex="-1">
+      <div class="entry heads" aria-hidden="true">
+        <span>"List"</span><span>"Votes"</span><span>"Alliance"</span>
+      </div>
+      for row, entry in desk.current.entries key row { <EntryRow row={row} entry={entry}/> }
+    </div>
+    <button disabled={desk.current.is_full()} on.click={add_list()}>
+      <Icon name={icons.plus}/>"Add a list"
+    </button>
+    <p class="note">
+      "Enter each list’s party votes, which are its candidates’ votes plus its additional votes. "
+      "Lists with the same letter are allied. No quorum is applied, so leave out any list that missed yours."
+    </p>
+  </section>
+}
+
+view EntryRow(row: Size, entry: Entry) {
+  live number = row + 1
+
+  fn pick_color(text: Str) {
+    digits = text.strip_prefix("#") else return
+    color = digits.parse_digits(16) else return
+    desk.change(it => it.entries[row].color = color)
+  }
+
+  <div class="entry">
+    <span class="list-number">"{@number}"</span>
+    <input
+      type="color"
+      aria-label="Color of list {@number}"
+      value="#{entry.color.hex(6)}"
+      on.change={pick_color(value)}
+    />
+    <input
+      id="name-{@number}"
+      aria-label="Name of list {@number}"
+      placeholder="List {@number}"
+      autocomplete="off"
+      value={entry.name}
+      on.input={desk.change(it => it.entries[row].name = value)}
+    />
+    <input
+      class="votes"
+      aria-label="Votes for list {@number}"
+      aria-invalid={read_votes(entry.votes) is none}
+      inputmode="numeric"
+      autocomplete="off"
+      value={entry.votes}
+      on.input={desk.change(it => it.entries[row].votes = value)}
+    />
+    <select
+      aria-label="Alliance of list {@number}"
+      value={entry.alliance}
+      on.change={desk.change(it => it.entries[row].alliance = value)}
+    >
+      <option value="">"–"</option>
+      for alliance in desk.current.alliance_choices() {
+        <option value="{alliance}">"{letter(alliance)}"</option>
+      }
+    </select>
+    <button
+      class="ghost icon small"
+      aria-label="Remove list {@number}"
+      on.click={desk.change(it => { _ = it.entries.remove(row) })}
+    >
+      <Icon name={icons.x}/>
+    </button>
+  </div>
+}
