@@ -1,5 +1,6 @@
 import icons { Icon }
 import site
+import widgets/tooltips
 import ./desk
 import ./rules/figures
 import ./rules/tally { Tally, warnings }
@@ -27,6 +28,7 @@ view Page() {
         }
       </div>
     </main>
+    <tooltips.Tooltips/>
   </div>
 }
 

@@ -1,4 +1,5 @@
 import ../rules/tally { Tally }
+import ./hemicycle { Hemicycle }
 import ./paint { Name }
 
 pub view Chamber(tally: Tally) {
@@ -6,6 +7,7 @@ pub view Chamber(tally: Tally) {
 
   <section class="part" aria-labelledby="chamber-title">
     <h2 id="chamber-title">"The chamber"</h2>
+    <Hemicycle tally={tally}/>
     <ul class="legend">
       for at in tally.positions() key tally.party(at).number {
         party = tally.party(at)

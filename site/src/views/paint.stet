@@ -20,3 +20,9 @@ pub view Name(name: Str, colors: [Color]) {
     <span class="words">{name}</span>
   </span>
 }
+
+// Whether black is easier to read on this color than white.
+pub fn is_light(color: Color) -> Bool {
+  (red, green, blue) = channels(color)
+  299 * red + 587 * green + 114 * blue > 140_000
+}

@@ -1,0 +1,75 @@
+// Who sits where in the chamber, from left to right.
+import math { pi }
+import ./count { Count, Position, Round }
+import ./split { Split }
+
+// A seat is a list's, or else awaits the tie-break of some round.
+pub type Seat = held(Position) | open(Round)
+
+pub fn Seat.bloc(self) -> Size? {
+  match self {
+    :held(at) => at.bloc
+    :open(:within(bloc)) => bloc
+    :open(:among) => none
+  }
+}
+
+pub fn seats(count: Count) -> List<Seat> {
+  claim result.size == count.election.seats
+
+  var all = List<Seat>()
+  for bloc, inner in count.within {
+    invariant all.size == count.among.shares[..bloc].sum(share => share.seats)
+
+    all.append(seats_of_bloc(bloc, inner))
+  }
+
+  all.grow_by(count.among.open, :open(:among))
+  all
+}
+
+fn seats_of_bloc(bloc: Size, inner: Split) -> List<Seat> {
+  claim result.size == inner.seats
+
+  var all = List<Seat>()
+  for member, share in inner.shares {
+    invariant all.size == inner.shares[..member].sum(it => it.seats)
+
+    all.grow_by(share.seats, :held(Position { bloc, member }))
+  }
+
+  all.grow_by(inner.open, :open(:within(bloc)))
+  all
+}
+
+// A place in a half circle of radius 1. `turn` goes from 0 on the left to 1 on the right.
+pub data Place { turn: F64, radius: F64 }
+
+pub fn Place.x(self) -> F64 { -@radius * (@turn * pi).cos() }
+pub fn Place.y(self) -> F64 { -@radius * (@turn * pi).sin() }
+
+pub data Plan { places: List<Place>, seat_radius: F64 }
+
+// The middle of the chamber is kept clear.
+const floor_radius = 0.4
+
+// Lays out the fewest rows that have room, and gives each row seats in proportion to its length.
+pub fn plan(size: Size) -> Plan {
+  rows = (F64(size) / 3.6).sqrt().round().to_int_clamped(1, 20)
+  depth = (1.0 - floor_radius) / F64(rows)
+  radii = List.filled_by(rows, row => floor_radius + depth * (F64(row) + 0.5))
+
+  var places = List<Place>(), spacing = depth
+  for row, radius in radii {
+    share = F64(size - places.size) * radius / radii[row..].sum()
+    in_row = share.round().to_int_clamped(1, size)
+    for i in 0..in_row {
+      places.push(Place { turn: (F64(i) + 0.5) / F64(in_row), radius })
+    }
+
+    spacing = min(spacing, 2.0 * radius * (pi / 2.0 / F64(in_row)).sin())
+  }
+
+  places.sort_with((a, b) => a.turn < b.turn)
+  Plan { places, seat_radius: 0.44 * spacing }
+}

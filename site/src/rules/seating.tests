@@ -1,0 +1,11 @@
+test "a chamber of any size has a place for each seat, and no two overlap" {
+  for size in 1..=200 {
+    Plan { places, seat_radius } = plan(size)
+    expect places.size == size
+    points = places.map(place => (place.x(), place.y()))
+    for i, (x, y) in points {
+      expect places[i].radius + seat_radius <= 1.0 and y + seat_radius <= 0.0
+      expect points[..i].all(other => (other.0 - x).hypot(other.1 - y) > 2.0 * seat_radius)
+    }
+  }
+}

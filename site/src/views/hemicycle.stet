@@ -1,0 +1,84 @@
+// The drawing of the chamber.
+import ../rules/figures
+import ../rules/rounds
+import ../rules/seating { Place, Seat }
+import ../rules/tally { Tally }
+import ./paint { channels, is_light }
+
+const scale = 200.0
+
+// If there are `lit` seats, the others fade.
+pub view Hemicycle(tally: Tally, lit: List<Seat>? = none) {
+  live seats = seating.seats(tally.count)
+  live plan = seating.plan(@seats.size)
+
+  <svg
+    class="hemicycle"
+    viewBox="-232 -232 464 238"
+    role="img"
+    aria-label="A chamber of {figures.counted(@seats.size, "seat")}"
+  >
+    for bloc in rounds.alliances(tally) {
+      <Band name={rounds.bloc_name(tally, bloc)} bloc={bloc} seats={@seats}/>
+    }
+    for i, seat in @seats key i {
+      <g class="seat" class.faded={lit is some(shown) and not shown.has(seat)}>
+        <Chair
+          tally={tally}
+          seat={seat}
+          place={@plan.places[i]}
+          radius={scale * @plan.seat_radius}
+        />
+      </g>
+    }
+    <text class="size" y="-22">"{@seats.size}"</text>
+    <text class="caption" y="-4">
+      if @seats.size == 1 { "seat" } else { "seats" }
+    </text>
+  </svg>
+}
+
+// A seat shows its list's number, so that the drawing can be read without its colors.
+view Chair(tally: Tally, seat: Seat, place: Place, radius: F64) {
+  (x, y) = (scale * place.x(), scale * place.y())
+  font_size = 5.0 + 0.5 * radius
+
+  match seat {
+    :held(at) => {
+      party = tally.party(at)
+      (red, green, blue) = channels(party.color)
+      <circle cx={x} cy={y} r={radius} fill="rgb({red} {green} {blue})" data-tip={party.name}/>
+      <text class="mark" class.on-light={is_light(party.color)} x={x} y={y} font-size={font_size}>
+        "{party.number}"
+      </text>
+    }
+    :open(_) => {
+      <circle class="open" cx={x} cy={y} r={radius} data-tip="Awaits a tie-break"/>
+      <text class="mark unknown" x={x} y={y} font-size={font_size}>"?"</text>
+    }
+  }
+}
+
+// An arc over an alliance's seats.
+view Band(name: Str, bloc: Size, seats: [Seat]) {
+  first = seats.find_where(seat => seat.bloc() == bloc) else return
+  from = F64(first) / F64(seats.size)
+  width = F64(seats.count(seat => seat.bloc() == bloc)) / F64(seats.size)
+  gap = min(0.008, width / 4.0)
+  radius = 1.04 * scale
+  start = Place { turn: from + gap, radius }
+  end = Place { turn: from + width - gap, radius }
+
+  <path class="band" d="M {start.x()} {start.y()} A {radius} {radius} 0 0 1 {end.x()} {end.y()}"/>
+
+  // A short arc has no room for a name.
+  if width >= 0.09 {
+    <text
+      class="caption band-name"
+      y={-radius - 7.0}
+      transform="rotate({180.0 * (from + width / 2.0) - 90.0})"
+    >
+      {name}
+    </text>
+  }
+}

@@ -1,0 +1,21 @@
+import test_tabs { css, open_tab }
+import ../steps { open_count }
+
+with test_tabs
+
+test "each seat is drawn with its list's number and color" {
+  tab = open_tab("/")
+  expect tab.texts(css(".seat text")).join("") == "111123446667777"
+  expect tab.count(css(`.seat [data-tip="SP"][fill="rgb(214 58 58)"]`)) == 4
+  expect tab.texts(css(".band-name")) == ["Alliance A", "Alliance B"]
+
+  // Alliance A has the first third of the half circle.
+  expect tab.attribute(css(".band-name", text: "Alliance A"), "transform") == "rotate(-60)"
+}
+
+test "allies sit together, and a seat that they tie for stays with them" {
+  tab = open_count(3, [("Nord", 150, 0), ("Ost", 600, none), ("Süd", 150, 0)])
+  expect tab.texts(css(".seat text")).join("") == "?22"
+  tab.type("Seats", "6")
+  expect tab.texts(css(".seat text")).join("") == "132222"
+}
