@@ -23,3 +23,6 @@
 .part h2 { font-size: 1.15rem; font-weight: 700; letter-spacing: -0.01em }
 
 .note { max-width: 46rem; color: var(--muted-foreground); font-size: 0.85rem }
+
+/* Tables of figures are set more tightly than the data table's own style. */
+.figures :is(th, td) { height: auto; padding: 0.35rem 0.45rem }

@@ -22,3 +22,9 @@ main, .results { display: grid; grid-template-columns: minmax(0, 1fr); align-con
   /* The padding leaves room for focus rings, which a box that scrolls would cut off. */
   .inputs { position: sticky; top: 1rem; align-self: start; max-height: calc(100dvh - 2rem); margin: 0 -4px; padding: 0 4px; overflow-y: auto }
 }
+
+.side-by-side { display: grid; grid-template-columns: minmax(0, 1fr); gap: 2rem 2.5rem }
+
+@container (min-width: 42rem) {
+  .side-by-side { grid-template-columns: minmax(0, 1.15fr) minmax(23rem, 1fr) }
+}

@@ -3,9 +3,12 @@ import site
 import widgets/tooltips
 import ./desk
 import ./rules/figures
+import ./rules/count { Round }
+import ./rules/seating
 import ./rules/tally { Tally, warnings }
 import ./views/chamber { Chamber }
 import ./views/entry_form { EntryForm }
+import ./views/ranked_quotients { RankedQuotients }
 
 const config = site.Config { base: "./" }
 
@@ -33,6 +36,10 @@ view Page() {
 }
 
 view Results(tally: Tally) {
+  // The round and the contender whose quotient the pointer is on.
+  var pointed: (Round, Size)? = none
+  live lit = @pointed.map(((round, contender)) => seating.seats_won(tally.count, round, contender))
+
   election = tally.count.election
 
   <section class="part" aria-labelledby="result-title">
@@ -46,5 +53,8 @@ view Results(tally: Tally) {
     </hgroup>
     for warning in warnings(desk.current) { <p class="alert warning">{warning}</p> }
   </section>
-  <Chamber tally={tally}/>
+  <div class="side-by-side">
+    <Chamber tally={tally} lit={@lit}/>
+    <RankedQuotients tally={tally} on.point={@pointed = value}/>
+  </div>
 }

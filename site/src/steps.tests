@@ -21,3 +21,11 @@ pub fn open_count(seats: Int, lists: [(Text, Int, Alliance?)]) -> BrowserTab {
 pub fn legend(tab: BrowserTab) -> Text { tab.texts(css(".legend li")).join(", ") }
 
 pub const example_seats = "SP 4, Grüne 1, GLP 1, Mitte 2, Dorfliste 0, FDP 3, SVP 4"
+
+// The rows of the table inside `selector`, with a bar between their cells.
+pub fn rows(tab: BrowserTab, selector: Str) -> List<Text> {
+  cells = tab.texts(css("{selector} tbody td"))
+  var found = List<Text>()
+  for row in cells.chunks(tab.count(css("{selector} th"))) { found.push(row.join(" | ")) }
+  found
+}

@@ -14,6 +14,14 @@ pub fn Seat.bloc(self) -> Size? {
   }
 }
 
+// The seats that one of a round's contenders has been awarded.
+pub fn seats_won(count: Count, round: Round, contender: Size) -> List<Seat> {
+  seats(count).filter(seat => match round {
+    :among => seat.bloc() == contender
+    :within(bloc) => seat == :held(Position { bloc, member: contender })
+  })
+}
+
 pub fn seats(count: Count) -> List<Seat> {
   claim result.size == count.election.seats
 

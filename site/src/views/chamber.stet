@@ -1,13 +1,14 @@
+import ../rules/seating { Seat }
 import ../rules/tally { Tally }
 import ./hemicycle { Hemicycle }
 import ./paint { Name }
 
-pub view Chamber(tally: Tally) {
+pub view Chamber(tally: Tally, lit: List<Seat>?) {
   count = tally.count
 
   <section class="part" aria-labelledby="chamber-title">
     <h2 id="chamber-title">"The chamber"</h2>
-    <Hemicycle tally={tally}/>
+    <Hemicycle tally={tally} lit={lit}/>
     <ul class="legend">
       for at in tally.positions() key tally.party(at).number {
         party = tally.party(at)

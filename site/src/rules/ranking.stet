@@ -1,0 +1,38 @@
+// A round's quotients, from the highest down.
+import ./quotient { Quotient, Seats, max_seats }
+import ./split { Split }
+
+pub type Fate = won | tied | missed
+
+// What became of the quotient that a contender has when it holds this many seats.
+pub fn fate(split: Split, contender: Size, held: Seats) -> Fate {
+  seats = split.shares[contender].seats
+  if held < seats { return :won }
+  if held == seats and split.is_tied(contender) { :tied } else { :missed }
+}
+
+// Equal quotients have the same rank.
+pub data Ranked { rank: Int, contender: Size, quotient: Quotient, fate: Fate }
+
+const runners_up = 3
+
+// Every quotient that won a seat or ties for one, and then the runners-up.
+pub fn ranked(split: Split) -> List<Ranked> {
+  var all = List<Ranked>()
+  for contender, share in split.shares {
+    if share.votes == 0 { continue }
+    for held in 0..=min(share.seats + runners_up, max_seats) {
+      quotient = split.method.quotient(share.votes, held)
+      all.push(Ranked { rank: 1, contender, quotient, fate: fate(split, contender, held) })
+    }
+  }
+
+  all.sort_with((a, b) => a.quotient.beats(b.quotient))
+  for i in 1..all.size {
+    all[i].rank = if all[i].quotient.ties(all[i - 1].quotient) { all[i - 1].rank } else { i + 1 }
+  }
+
+  last_rank = all.count(it => it.fate != :missed) + runners_up
+  all.retain(it => it.rank <= last_rank)
+  all
+}

@@ -1,0 +1,60 @@
+import test_tabs { css, open_tab }
+import ../steps { open_count, rows }
+
+with test_tabs
+
+test "quotients are ranked among alliances, and then within each" {
+  tab = open_tab("/")
+  among = rows(tab, ".ranking")
+  expect among[0] == "1 | Alliance A | 6’087 ÷ 1 | 6’087.00 | won"
+  expect among[13..] == [
+    "14 | SVP | 4’731 ÷ 4 | 1’182.75 | won",
+    "15 | FDP | 3’468 ÷ 3 | 1’156.00 | won",
+    "16 | Dorfliste | 1’132 ÷ 1 | 1’132.00 | –",
+    "17 | Alliance A | 6’087 ÷ 6 | 1’014.50 | –",
+    "18 | Alliance B | 3’894 ÷ 4 | 973.50 | –",
+  ]
+  tab.click("Within Alliance B")
+  expect rows(tab, ".ranking")[..4] == [
+    "1 | Mitte | 2’684 ÷ 1 | 2’684.00 | won",
+    "2 | Mitte | 2’684 ÷ 2 | 1’342.00 | won",
+    "3 | GLP | 1’210 ÷ 1 | 1’210.00 | won",
+    "4 | Mitte | 2’684 ÷ 3 | 894.66 | –",
+  ]
+}
+
+test "equal quotients share a rank" {
+  tab = open_count(2, [("Nord", 45, none), ("Süd", 21, none)])
+  tab.type("Method", "Modified Sainte-Laguë")
+  expect rows(tab, ".ranking")[..4] == [
+    "1 | Nord | 45 ÷ 1.4 | 32.14 | won",
+    "=2 | Nord | 45 ÷ 3 | 15.00 | tied",
+    "=2 | Süd | 21 ÷ 1.4 | 15.00 | tied",
+    "4 | Nord | 45 ÷ 5 | 9.00 | –",
+  ]
+}
+
+test "the first round is shown if the chosen alliance is dissolved" {
+  tab = open_tab("/")
+  tab.click("Within Alliance B")
+  tab.click("Remove list 3")
+  expect rows(tab, ".ranking")[0] == "1 | Alliance A | 6’087 ÷ 1 | 6’087.00 | won"
+  tab.click("Remove list 6")
+  expect rows(tab, ".ranking")[1] == "2 | FDP | 3’468 ÷ 1 | 3’468.00 | won"
+}
+
+test "a long ranking starts at its last seats" {
+  tab = open_tab("/")
+  tab.type("Seats", "20")
+  expect rows(tab, ".ranking")[0].starts_with("6 | SVP")
+  tab.click("Show 5 higher quotients")
+  expect rows(tab, ".ranking")[0].starts_with("1 | Alliance A")
+}
+
+test "pointing at a quotient lights its seats" {
+  tab = open_tab("/")
+  tab.hover(css(".ranking td", text: "6’087.00"))
+  expect tab.texts(css(".seat:not(.faded) text")).join("") == "11112"
+  tab.hover(css("h1"))
+  expect tab.count(css(".faded")) == 0
+}
