@@ -38,25 +38,49 @@ pub view Hemicycle(tally: Tally, lit: List<Seat>? = none) {
   </svg>
 }
 
-// A seat shows its list's number, so that the drawing can be read without its colors.
+// A seat has its list's name if there's room, so that the drawing can be read without its colors.
 view Chair(tally: Tally, seat: Seat, place: Place, radius: F64) {
   (x, y) = (scale * place.x(), scale * place.y())
-  font_size = 5.0 + 0.5 * radius
 
   match seat {
     :held(at) => {
       party = tally.party(at)
       (red, green, blue) = channels(party.color)
       <circle cx={x} cy={y} r={radius} fill="rgb({red} {green} {blue})" data-tip={party.name}/>
-      <text class="mark" class.on-light={is_light(party.color)} x={x} y={y} font-size={font_size}>
-        "{party.number}"
-      </text>
+      if radius >= 15.0 {
+        <text
+          class="mark"
+          class.on-light={is_light(party.color)}
+          x={x}
+          y={y}
+          font-size={0.54 * radius}
+        >
+          {short_name(party.name)}
+        </text>
+      }
     }
     :open(_) => {
       <circle class="open" cx={x} cy={y} r={radius} data-tip="Awaits a tie-break"/>
-      <text class="mark unknown" x={x} y={y} font-size={font_size}>"?"</text>
+      <text class="mark unknown" x={x} y={y} font-size={5.0 + 0.6 * radius}>"?"</text>
     }
   }
+}
+
+// A long name is cut to its initials, or if it's one word, to its first letters.
+fn short_name(name: Str) -> Text {
+  if name.char_count() <= 5 { return name }
+  words = name.split(' ').filter(word => not word.is_empty())
+  letters = if words.size > 1 { words.map(word => first_letters(word, 1)).join("") } else { name }
+  first_letters(letters, 4)
+}
+
+fn first_letters(text: Str, limit: Int) -> Text {
+  var letters = ""
+  for char in text.chars {
+    if letters.char_count() < limit { letters.push_char(char) }
+  }
+
+  letters
 }
 
 // An arc over an alliance's seats.

@@ -3,9 +3,12 @@ import ../steps { open_count }
 
 with test_tabs
 
-test "each seat is drawn with its list's number and color" {
+expect short_name("Dorfliste") == "Dorf" and short_name("Überparteiliche  Liste") == "ÜL"
+
+test "each seat is drawn with its list's name and color" {
   tab = open_tab("/")
-  expect tab.texts(css(".seat text")).join("") == "111123446667777"
+  expect tab.texts(css(".seat text")).join(" ")
+    == "SP SP SP SP Grüne GLP Mitte Mitte FDP FDP FDP SVP SVP SVP SVP"
   expect tab.count(css(`.seat [data-tip="SP"][fill="rgb(214 58 58)"]`)) == 4
   expect tab.texts(css(".band-name")) == ["Alliance A", "Alliance B"]
 
@@ -15,7 +18,7 @@ test "each seat is drawn with its list's number and color" {
 
 test "allies sit together, and a seat that they tie for stays with them" {
   tab = open_count(3, [("Nord", 150, 0), ("Ost", 600, none), ("Süd", 150, 0)])
-  expect tab.texts(css(".seat text")).join("") == "?22"
+  expect tab.texts(css(".seat text")).join(" ") == "? Ost Ost"
   tab.type("Seats", "6")
-  expect tab.texts(css(".seat text")).join("") == "132222"
+  expect tab.texts(css(".seat text")).join(" ") == "Nord Süd Ost Ost Ost Ost"
 }

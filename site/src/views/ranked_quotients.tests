@@ -54,7 +54,7 @@ test "a long ranking starts at its last seats" {
 test "pointing at a quotient lights its seats" {
   tab = open_tab("/")
   tab.hover(css(".ranking td", text: "6’087.00"))
-  expect tab.texts(css(".seat:not(.faded) text")).join("") == "11112"
+  expect tab.texts(css(".seat:not(.faded) text")).join(" ") == "SP SP SP SP Grüne"
   tab.hover(css("h1"))
   expect tab.count(css(".faded")) == 0
 }
