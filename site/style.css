@@ -7,6 +7,8 @@
   --font-sans: "Helvetica Neue", Helvetica, Inter, Arial, sans-serif;
   --tie: light-dark(#8a5a00, #f2c04d);
   --tie-wash: light-dark(#fff3d1, #3a2e10);
+  --close-wash: light-dark(#fdecea, #3d1815);
+  --won-wash: light-dark(#e6f4ea, #14301d);
   font-variant-numeric: tabular-nums;
 }
 

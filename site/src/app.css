@@ -10,7 +10,6 @@
 }
 
 h1 { color: var(--primary-text); font-size: clamp(1.6rem, 3vw, 2.3rem); font-weight: 700; letter-spacing: -0.035em }
-h2 { overflow-wrap: anywhere }
 
 main, .results { display: grid; grid-template-columns: minmax(0, 1fr); align-content: start; gap: 2rem 2.5rem }
 .results { container-type: inline-size }

@@ -2,13 +2,13 @@ import icons { Icon }
 import site
 import widgets/tooltips
 import ./desk
-import ./rules/figures
 import ./rules/count { Round }
 import ./rules/seating
-import ./rules/tally { Tally, warnings }
+import ./rules/tally { Tally }
 import ./views/chamber { Chamber }
 import ./views/entry_form { EntryForm }
 import ./views/ranked_quotients { RankedQuotients }
+import ./views/summary { Summary }
 
 const config = site.Config { base: "./" }
 
@@ -40,19 +40,7 @@ view Results(tally: Tally) {
   var pointed: (Round, Size)? = none
   live lit = @pointed.map(((round, contender)) => seating.seats_won(tally.count, round, contender))
 
-  election = tally.count.election
-
-  <section class="part" aria-labelledby="result-title">
-    <hgroup>
-      <h2 id="result-title">
-        if desk.current.title.is_blank() { "The result" } else { {desk.current.title} }
-      </h2>
-      <p class="note totals">
-        "{figures.counted(election.seats, "seat")} · {figures.counted(tally.total_votes(), "vote")} · {election.method.title}"
-      </p>
-    </hgroup>
-    for warning in warnings(desk.current) { <p class="alert warning">{warning}</p> }
-  </section>
+  <Summary tally={tally}/>
   <div class="side-by-side">
     <Chamber tally={tally} lit={@lit}/>
     <RankedQuotients tally={tally} on.point={@pointed = value}/>

@@ -1,6 +1,5 @@
 import ./margin { recount, votes_to_gain, votes_to_lose }
 import ./model { SmallElection }
-import ./quotient { Votes }
 
 test "the closest contest can be within an alliance" {
   count = Count(Election { method: :hagenbach_bischoff, seats: 3, blocs: [[600], [190, 110]] })

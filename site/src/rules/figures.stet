@@ -33,6 +33,10 @@ pub fn divisor(tenths: Tenths) -> Text {
   if tenths % 10 == 0 { "{tenths / 10}" } else { "{tenths / 10}.{tenths % 10}" }
 }
 
+pub fn division(quotient: Quotient) -> Text {
+  "{whole(quotient.votes)} ÷ {divisor(quotient.divisor)}"
+}
+
 // The digits are cut off and never rounded up, as in a long division.
 pub fn decimal(quotient: Quotient, places: Int) -> Text {
   scale = 10.pow(places)

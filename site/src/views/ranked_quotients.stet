@@ -87,7 +87,7 @@ view Ranking(tally: Tally, round: Round, on.point: Size) {
               contender = rounds.contender(tally, round, line.contender)
               <Name name={contender.name} colors={contender.colors}/>
             }
-            "fate" => "{verdict(line.fate)}"
+            "fate" => "{fate_label(line.fate)}"
             else => "{@table.cell_text(line, field)}"
           }
         }
@@ -96,7 +96,7 @@ view Ranking(tally: Tally, round: Round, on.point: Size) {
   </data_table.Table>
 }
 
-table verdict(fate: Fate) -> Str {
+table fate_label(fate: Fate) -> Str {
   :won    => "won"
   :tied   => "tied"
   :missed => "–"
@@ -115,7 +115,7 @@ fn lines(tally: Tally, round: Round) -> List<Line> {
     Line {
       rank: if is_shared { "={it.rank}" } else { "{it.rank}" },
       contender: it.contender,
-      division: "{figures.whole(it.quotient.votes)} ÷ {figures.divisor(it.quotient.divisor)}",
+      division: figures.division(it.quotient),
       quotient: figures.decimal(it.quotient, places),
       fate: it.fate,
     }

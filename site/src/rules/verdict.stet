@@ -1,0 +1,77 @@
+// Says in words how firm the result is.
+import ./closest { Contest, closest_contest }
+import ./count { Round }
+import ./figures { counted, listed }
+import ./rounds
+import ./tally { Tally }
+
+pub type Firmness = tied | close | clear
+
+pub data Verdict { firmness: Firmness, headline: Text, details: List<Text> }
+
+// An error is small if it's within 0.5% of the votes, or if one ballot on the wrong pile could
+// cause it. A ballot has a vote for each seat, which one list would then lose and another gain.
+pub fn small_error(tally: Tally) -> Int {
+  max(tally.total_votes() / 200, 2 * tally.count.election.seats)
+}
+
+pub fn Verdict.new(tally: Tally) -> Verdict {
+  // A result is never called close or clear while a seat awaits a tie-break.
+  claim (result.firmness == :tied) == (tally.count.open() > 0)
+
+  if tally.count.open() > 0 { return tied(tally) }
+  contest = closest_contest(tally.count)
+    else return Verdict { firmness: :clear, headline: "Only one list is standing.", details: [] }
+
+  error = counted(contest.votes, "vote")
+  details: List<Text> = [
+    describe_contest(tally, contest),
+    "No smaller error moves a seat, however it’s spread over the lists.",
+  ]
+  if contest.votes <= small_error(tally) {
+    Verdict {
+      firmness: :close,
+      headline: "Close: an error of {error} could change the result.",
+      details,
+    }
+  } else {
+    Verdict {
+      firmness: :clear,
+      headline: "Clear: it takes an error of {error} to change the result.",
+      details,
+    }
+  }
+}
+
+fn describe_contest(tally: Tally, contest: Contest) -> Text {
+  holder = rounds.contender(tally, contest.round, contest.holder).name
+  rival = rounds.contender(tally, contest.round, contest.rival).name
+  amount = figures.whole(contest.votes)
+  if contest.is_rivals_gain(tally.count) {
+    "With {amount} more, {rival} would catch up with {holder} for a seat."
+  } else {
+    "With {amount} fewer, {holder} would be caught by {rival} for a seat."
+  }
+}
+
+fn tied(tally: Tally) -> Verdict {
+  open = tally.count.open()
+  var details = rounds.all(tally).filter_map(round => describe_tie(tally, round))
+  details.push("This page doesn’t break ties. Your election law says how, often by drawing lots.")
+  verb = if open == 1 { "awaits" } else { "await" }
+  Verdict { firmness: :tied, headline: "Tie: {counted(open, "seat")} {verb} a tie-break.", details }
+}
+
+fn describe_tie(tally: Tally, round: Round) -> Text? {
+  split = tally.count.split(round)
+  if split.open == 0 { return none }
+  var names = List<Text>(), divisions = List<Text>()
+  for at, share in split.shares {
+    if not split.is_tied(at) { continue }
+    names.push(rounds.contender(tally, round, at).name)
+    divisions.push(figures.division(share.next(split.method)))
+  }
+
+  opening = if round == :among { "" } else { "{rounds.title(tally, round)}, " }
+  "{opening}{listed(names)} tie for {counted(split.open, "seat")}, since {divisions.join(" = ")}."
+}

@@ -1,0 +1,31 @@
+import icons { Icon }
+import ../desk
+import ../rules/figures
+import ../rules/tally { Tally, warnings }
+import ../rules/verdict { Verdict }
+
+pub view Summary(tally: Tally) {
+  election = tally.count.election
+  verdict = Verdict(tally)
+
+  <section class="part" aria-labelledby="result-title">
+    <hgroup>
+      <h2 id="result-title">
+        if desk.current.title.is_blank() { "The result" } else { {desk.current.title} }
+      </h2>
+      <p class="note totals">
+        "{figures.counted(election.seats, "seat")} · {figures.counted(tally.total_votes(), "vote")} · {election.method.title}"
+      </p>
+    </hgroup>
+    <div class="verdict is-{verdict.firmness.name}" role="status">
+      match verdict.firmness {
+        :tied => <Icon name={icons.scale}/>
+        :close => <Icon name={icons.triangle_alert}/>
+        :clear => <Icon name={icons.circle_check}/>
+      }
+      <strong>{verdict.headline}</strong>
+      <p>{verdict.details.join(" ")}</p>
+    </div>
+    for warning in warnings(desk.current) { <p class="alert warning">{warning}</p> }
+  </section>
+}

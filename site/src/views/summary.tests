@@ -1,0 +1,41 @@
+import test_tabs { BrowserTab, css, open_tab }
+import ../steps { open_count }
+
+with test_tabs
+
+fn says(tab: BrowserTab, sentence: Str) -> Bool { tab.has_text(css(".verdict"), sentence) }
+
+test "the closest call is named, and making that error gives a tie" {
+  tab = open_tab("/")
+  expect says(tab, "Close: an error of 24 votes could change the result.")
+  expect says(tab, "With 24 more, Dorfliste would catch up with FDP for a seat.")
+  tab.type("Votes for list 5", "1156")
+  expect says(tab, "Tie: 1 seat awaits a tie-break.")
+  expect says(tab, "Dorfliste and FDP tie for 1 seat, since 1’156 ÷ 1 = 3’468 ÷ 3.")
+}
+
+test "a result is close up to half a percent of the votes" {
+  tab = open_count(2, [("Nord", 6600, none), ("Süd", 3350, none), ("Ost", 50, none)])
+  expect says(tab, "Close: an error of 50 votes")
+  expect says(tab, "With 50 fewer, Süd would be caught by Nord for a seat.")
+  tab.type("Votes for list 2", "3351")
+  expect says(tab, "Clear: it takes an error of 51 votes to change the result.")
+}
+
+test "in a small commune, a result is close if one misplaced ballot could change it" {
+  tab = open_count(2, [("Nord", 60, none), ("Süd", 34, none)])
+  expect says(tab, "Close: an error of 4 votes")
+  tab.type("Votes for list 2", "35")
+  expect says(tab, "Clear: it takes an error of 5 votes")
+}
+
+test "a tie is reported for each round that has one" {
+  tab = open_count(3, [("Ost", 300, none), ("Nord", 150, 2), ("Süd", 150, 2)])
+  expect says(tab, "Tie: 2 seats await a tie-break.")
+  expect says(tab, "Ost and Alliance C tie for 1 seat, since 300 ÷ 2 = 300 ÷ 2.")
+  expect says(tab, "Within Alliance C, Nord and Süd tie for 1 seat, since 150 ÷ 1 = 150 ÷ 1.")
+}
+
+test "a list that stands unopposed has no contest" {
+  expect says(open_count(3, [("Ost", 300, none)]), "Only one list is standing.")
+}
