@@ -7,6 +7,7 @@ import ./rules/seating
 import ./rules/tally { Tally }
 import ./views/chamber { Chamber }
 import ./views/entry_form { EntryForm }
+import ./views/margins { Margins }
 import ./views/ranked_quotients { RankedQuotients }
 import ./views/summary { Summary }
 
@@ -45,4 +46,5 @@ view Results(tally: Tally) {
     <Chamber tally={tally} lit={@lit}/>
     <RankedQuotients tally={tally} on.point={@pointed = value}/>
   </div>
+  <Margins tally={tally}/>
 }

@@ -15,7 +15,7 @@ test "the seats follow the alliances, the method and the size of the council" {
   tab.type("Alliance of list 2", "–")
   expect legend(tab) == "SP 3, Grüne 1, GLP 1, Mitte 2, Dorfliste 1, FDP 3, SVP 4"
   expect tab.is_visible("Alliance A has only SP, which is counted as standing alone.")
-  tab.type("Seats", "7")
+  tab.type("Seats to fill", "7")
   expect legend(tab) == "SP 2, Grüne 0, GLP 0, Mitte 2, Dorfliste 0, FDP 1, SVP 2"
   tab.type("Method", "Sainte-Laguë")
   expect legend(tab) == "SP 2, Grüne 1, GLP 0, Mitte 1, Dorfliste 0, FDP 1, SVP 2"
@@ -34,9 +34,9 @@ test "a mistyped number withholds the result until it's mended" {
     and tab.has_text(css(".empty"), "The votes for FDP must be a whole number")
   expect tab.attribute("Votes for list 6", "aria-invalid") == "true"
   tab.type("Votes for list 6", "3'468")
-  tab.type("Seats", "0")
+  tab.type("Seats to fill", "0")
   expect tab.is_visible("The seats must be a whole number from 1 to 200.")
-  tab.type("Seats", "15")
+  tab.type("Seats to fill", "15")
   expect legend(tab) == example_seats
 }
 

@@ -66,6 +66,11 @@ pub fn Tally.party(self, at: Position) -> read Party { @blocs[at.bloc][at.member
 
 pub fn Tally.positions(self) -> List<Position> { @count.election.positions() }
 
+pub fn Tally.seats_text(self, at: Position) -> Text {
+  seats = @count.seats(at)
+  if @count.is_tied(at) { "{seats} or {seats + 1}" } else { "{seats}" }
+}
+
 pub fn Tally.total_votes(self) -> Int { @count.among.shares.sum(share => Int(share.votes)) }
 
 pub fn Obstacle.advice(self) -> Text {

@@ -14,9 +14,7 @@ pub view Chamber(tally: Tally, lit: List<Seat>?) {
         party = tally.party(at)
         <li>
           <Name name={party.name} colors={[party.color]}/>
-          <b>
-            " {count.seats(at)}" if count.is_tied(at) { " or {count.seats(at) + 1}" }
-          </b>
+          <b>" {tally.seats_text(at)}"</b>
         </li>
       }
     </ul>

@@ -30,7 +30,7 @@ pub view EntryForm() {
     </label>
     <div class="settings">
       <label>
-        "Seats"
+        "Seats to fill"
         <input
           id="seats"
           inputmode="numeric"

@@ -19,6 +19,6 @@ test "each seat is drawn with its list's name and color" {
 test "allies sit together, and a seat that they tie for stays with them" {
   tab = open_count(3, [("Nord", 150, 0), ("Ost", 600, none), ("Süd", 150, 0)])
   expect tab.texts(css(".seat text")).join(" ") == "? Ost Ost"
-  tab.type("Seats", "6")
+  tab.type("Seats to fill", "6")
   expect tab.texts(css(".seat text")).join(" ") == "Nord Süd Ost Ost Ost Ost"
 }

@@ -45,7 +45,7 @@ test "the first round is shown if the chosen alliance is dissolved" {
 
 test "a long ranking starts at its last seats" {
   tab = open_tab("/")
-  tab.type("Seats", "20")
+  tab.type("Seats to fill", "20")
   expect rows(tab, ".ranking")[0].starts_with("6 | SVP")
   tab.click("Show 5 higher quotients")
   expect rows(tab, ".ranking")[0].starts_with("1 | Alliance A")

@@ -1,0 +1,7 @@
+.margin { display: inline-flex; align-items: center; gap: 0.5rem; width: auto; vertical-align: middle; print-color-adjust: exact }
+.amount { padding: 0.05rem 0.4rem; border-radius: var(--radius) }
+.track { width: clamp(2rem, 12cqw, 9rem); height: 0.5rem; border-radius: 1rem; background: var(--muted) }
+.bar { display: block; min-width: 0.25rem; height: 100%; border-radius: 1rem; background: var(--muted-foreground) }
+
+.is-close .amount { background: var(--close-wash); color: var(--primary-text); font-weight: 700 }
+.is-close .bar { background: var(--primary-text) }

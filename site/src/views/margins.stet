@@ -1,0 +1,97 @@
+import fields
+import extra/data_table
+import ../rules/count { Position }
+import ../rules/figures
+import ../rules/margin { votes_to_gain, votes_to_lose }
+import ../rules/sheet { Color }
+import ../rules/tally { Tally }
+import ../rules/verdict { small_error }
+import ./paint { Name }
+import ./tables { one_page }
+
+data Line {
+  number: Int,
+  name: Text,
+  color: Color,
+  votes: Int,
+  seats: Int,
+  seats_text: Text,
+  loss: Int?,
+  gain: Int?,
+}
+
+Line is fields.Fields
+
+pub view Margins(tally: Tally) {
+  var query = one_page
+  live lines = tally.positions().map(at => line_for(tally, at))
+  live widest = @lines.map(line => max(line.gain else 1, line.loss else 1)).max() else 1
+  live small = small_error(tally)
+  live columns = [
+    data_table.column("name", "List"),
+    data_table.column("votes", "Votes"),
+    data_table.column("share", "Share", numeric: true, cell_class: "wide-only", has_data: false),
+    data_table.column("seats", "Seats"),
+    data_table.column("loss", "To lose a seat"),
+    data_table.column("gain", "To win one more"),
+  ]
+  live table =
+    data_table.table(@lines, line => "{line.number}", @columns, @query, on.query: @query = value)
+
+  <section class="part margins" aria-labelledby="margins-title">
+    <h2 id="margins-title">"Margins"</h2>
+    <data_table.Table table={@table} label="Margins" class="figures">
+      view cell(line, field) {
+        match field {
+          "name" => <Name name={line.name} colors={[line.color]}/>
+          "votes" => "{figures.whole(line.votes)}"
+          "share" => "{figures.percent(line.votes, tally.total_votes())}"
+          "seats" => <b>{line.seats_text}</b>
+          "loss" if line.loss is some(votes) => <Margin
+            change={-votes}
+            widest={@widest}
+            small={@small}
+          />
+          "loss" => <span class="muted">"has none"</span>
+          "gain" if line.gain is some(votes) => <Margin
+            change={votes}
+            widest={@widest}
+            small={@small}
+          />
+          "gain" if line.seats == tally.count.election.seats => <span class="muted">
+            "has them all"
+          </span>
+          else => <span class="muted">"out of reach"</span>
+        }
+      }
+    </data_table.Table>
+    <p class="note">
+      "A margin changes one list’s votes and no other’s. The extra votes win a seat outright, while "
+      "the loss either costs one or leaves it to a tie-break. Margins up to {figures.counted(@small, "vote")} "
+      "are marked as close, which is 0.5% of the votes or one ballot on the wrong pile, whichever is more."
+    </p>
+  </section>
+}
+
+view Margin(change: Int, widest: Int, small: Int) {
+  <span class="margin" class.is-close={change.abs() <= small}>
+    <span class="amount">{figures.signed(change)}</span>
+    <span class="track">
+      <span class="bar" style.width="{100 * change.abs() / widest}%"></span>
+    </span>
+  </span>
+}
+
+fn line_for(tally: Tally, at: Position) -> Line {
+  party = tally.party(at)
+  Line {
+    number: party.number,
+    name: party.name,
+    color: party.color,
+    votes: party.votes,
+    seats: tally.count.seats(at),
+    seats_text: tally.seats_text(at),
+    loss: votes_to_lose(tally.count, at),
+    gain: votes_to_gain(tally.count, at),
+  }
+}

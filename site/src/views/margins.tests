@@ -1,0 +1,37 @@
+import test_tabs { css, open_tab }
+import ../steps { legend, open_count, rows }
+
+with test_tabs
+
+test "each list's margins are shown, and the close ones are marked" {
+  tab = open_tab("/")
+  expect rows(tab, ".margins") == [
+    "SP | 4’212 | 21.8% | 4 | −427 | +850",
+    "Grüne | 1’875 | 9.7% | 1 | −822 | +232",
+    "GLP | 1’210 | 6.3% | 1 | −316 | +731",
+    "Mitte | 2’684 | 13.9% | 2 | −498 | +731",
+    "Dorfliste | 1’132 | 5.9% | 0 | has none | +25",
+    "FDP | 3’468 | 18.0% | 3 | −72 | +1’264",
+    "SVP | 4’731 | 24.5% | 4 | −203 | +1’050",
+  ]
+  expect tab.texts(css(".margin.is-close")) == ["+25", "−72"]
+  expect tab.attribute(css(".margins tr:first-child td:last-child .bar"), "style") == "width: 67%;"
+  tab.click("To win one more")
+  expect rows(tab, ".margins")[0].starts_with("Dorfliste")
+}
+
+test "typing in a margin wins the seat, and one vote fewer doesn't" {
+  tab = open_tab("/")
+  tab.type("Votes for list 1", "{4212 + 850}")
+  expect legend(tab) == "SP 5, Grüne 1, GLP 1, Mitte 2, Dorfliste 0, FDP 2, SVP 4"
+  tab.type("Votes for list 1", "{4212 + 849}")
+  expect legend(tab) == "SP 4 or 5, Grüne 1, GLP 1, Mitte 2, Dorfliste 0, FDP 2 or 3, SVP 4"
+}
+
+test "a margin that doesn't exist is explained" {
+  tab = open_count(1, [("Nord", 999_999_999, none), ("Süd", 0, none)])
+  expect rows(tab, ".margins") == [
+    "Nord | 999’999’999 | 100.0% | 1 | −999’999’999 | has them all",
+    "Süd | 0 | 0.0% | 0 | has none | out of reach",
+  ]
+}
