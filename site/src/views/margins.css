@@ -1,5 +1,6 @@
 .margin { display: inline-flex; align-items: center; gap: 0.5rem; width: auto; vertical-align: middle; print-color-adjust: exact }
-.amount { padding: 0.05rem 0.4rem; border-radius: var(--radius) }
+.amount { padding: 0.1rem 0.4rem; border-radius: var(--radius); text-decoration: underline dotted; text-underline-offset: 0.25em; cursor: pointer }
+.amount:hover { text-decoration-style: solid }
 .track { width: clamp(2rem, 12cqw, 9rem); height: 0.5rem; border-radius: 1rem; background: var(--muted) }
 .bar { display: block; min-width: 0.25rem; height: 100%; border-radius: 1rem; background: var(--muted-foreground) }
 

@@ -7,6 +7,7 @@ import ../rules/sheet { Color }
 import ../rules/tally { Tally }
 import ../rules/verdict { small_error }
 import ./paint { Name }
+import ./recount_dialog { RecountDialog, Trial }
 import ./tables { one_page }
 
 data Line {
@@ -24,6 +25,9 @@ Line is fields.Fields
 
 pub view Margins(tally: Tally) {
   var query = one_page
+
+  // A trial is kept with its tally, since it's out of date once another tab changes that.
+  var tried: (Tally, Trial)? = none
   live lines = tally.positions().map(at => line_for(tally, at))
   live widest = @lines.map(line => max(line.gain else 1, line.loss else 1)).max() else 1
   live small = small_error(tally)
@@ -38,6 +42,16 @@ pub view Margins(tally: Tally) {
   live table =
     data_table.table(@lines, line => "{line.number}", @columns, @query, on.query: @query = value)
 
+  task forget_trial {
+    restart on tally
+
+    @tried = none
+  }
+
+  fn try_out(line: Line, change: Int) {
+    @tried = (tally, Trial { row: line.number - 1, name: line.name, votes: line.votes, change })
+  }
+
   <section class="part margins" aria-labelledby="margins-title">
     <h2 id="margins-title">"Margins"</h2>
     <data_table.Table table={@table} label="Margins" class="figures">
@@ -47,35 +61,45 @@ pub view Margins(tally: Tally) {
           "votes" => "{figures.whole(line.votes)}"
           "share" => "{figures.percent(line.votes, tally.total_votes())}"
           "seats" => <b>{line.seats_text}</b>
-          "loss" if line.loss is some(votes) => <Margin
-            change={-votes}
-            widest={@widest}
-            small={@small}
-          />
-          "loss" => <span class="muted">"has none"</span>
-          "gain" if line.gain is some(votes) => <Margin
-            change={votes}
-            widest={@widest}
-            small={@small}
-          />
-          "gain" if line.seats == tally.count.election.seats => <span class="muted">
-            "has them all"
-          </span>
-          else => <span class="muted">"out of reach"</span>
+          "loss" if line.loss is none => <span class="muted">"has none"</span>
+          "gain" if line.seats == tally.count.election.seats => <span class="muted">"has all"</span>
+          "gain" if line.gain is none => <span class="muted">"out of reach"</span>
+          else => {
+            margin = if field == "gain" { line.gain } else { line.loss.map(votes => -votes) }
+            if margin is some(change) {
+              <Margin
+                name={line.name}
+                change={change}
+                widest={@widest}
+                small={@small}
+                on.pick={try_out(line, change)}
+              />
+            }
+          }
         }
       }
     </data_table.Table>
     <p class="note">
-      "A margin changes one list’s votes and no other’s. The extra votes win a seat outright, while "
-      "the loss either costs one or leaves it to a tie-break. Margins up to {figures.counted(@small, "vote")} "
-      "are marked as close, which is 0.5% of the votes or one ballot on the wrong pile, whichever is more."
+      "Press a margin to see the recount. It changes that list’s votes and no other’s. A gain wins "
+      "a seat outright, and a loss either costs one or leaves it to a tie-break. Margins of up to "
+      "{figures.counted(@small, "vote")} are marked as close. That’s 0.5% of the votes, or one "
+      "ballot on the wrong pile if that’s more."
     </p>
   </section>
+  if @tried is some((seen, trial)) and seen == tally {
+    <RecountDialog tally={tally} trial={trial} on.close={@tried = none}/>
+  }
 }
 
-view Margin(change: Int, widest: Int, small: Int) {
+view Margin(name: Str, change: Int, widest: Int, small: Int, on.pick) {
   <span class="margin" class.is-close={change.abs() <= small}>
-    <span class="amount">{figures.signed(change)}</span>
+    <button
+      class="plain amount"
+      aria-label="Try {figures.signed(change)} for {name}"
+      on.click={on.pick()}
+    >
+      {figures.signed(change)}
+    </button>
     <span class="track">
       <span class="bar" style.width="{100 * change.abs() / widest}%"></span>
     </span>

@@ -31,7 +31,7 @@ test "typing in a margin wins the seat, and one vote fewer doesn't" {
 test "a margin that doesn't exist is explained" {
   tab = open_count(1, [("Nord", 999_999_999, none), ("Süd", 0, none)])
   expect rows(tab, ".margins") == [
-    "Nord | 999’999’999 | 100.0% | 1 | −999’999’999 | has them all",
+    "Nord | 999’999’999 | 100.0% | 1 | −999’999’999 | has all",
     "Süd | 0 | 0.0% | 0 | has none | out of reach",
   ]
 }

@@ -1,0 +1,31 @@
+import test_tabs { css, open_tab }
+import ../steps { example_seats, legend, open_count }
+
+with test_tabs
+
+test "a margin can be tried without changing the count" {
+  tab = open_tab("/")
+  tab.click("Try +232 for Grüne")
+  expect tab.is_visible("If Grüne had 232 more votes")
+  expect tab.has_text(css("dialog"), "Counted again with 2’107 in place of 1’875.")
+  expect tab.texts(css("dialog li")) == ["SP 4 → 3", "Grüne 1 → 2"]
+  expect tab.texts(css("dialog .seat:not(.faded) text")).join(" ") == "SP SP SP Grüne Grüne"
+  tab.press("escape")
+  tab.click("Try −72 for FDP")
+  expect tab.texts(css("dialog li")) == ["Dorfliste 0 → 0 or 1", "FDP 3 → 2 or 3"]
+  tab.click("Back to the count")
+  expect tab.count(css("dialog")) == 0 and legend(tab) == example_seats
+}
+
+test "a trial can take away the only votes" {
+  tab = open_count(2, [("Nord", 5, none)])
+  tab.click("Try −5 for Nord")
+  expect tab.is_visible("No list would have a vote, so no seat would be awarded.")
+}
+
+test "a trial ends if another tab removes its list" {
+  (first, second) = (open_tab("/"), open_tab("/"))
+  first.click("Try −203 for SVP")
+  second.click("Remove list 7")
+  expect first.count(css("dialog")) == 0 and first.count(css(".legend li")) == 6
+}
