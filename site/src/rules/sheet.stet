@@ -63,3 +63,7 @@ pub fn Sheet.alliance_choices(self) -> List<Alliance> {
 
   choices
 }
+
+pub fn Sheet.dissolve_alliances(edit self) {
+  for row in 0..@entries.size { @entries[row].alliance = none }
+}

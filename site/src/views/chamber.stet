@@ -1,6 +1,7 @@
 import ../rules/seating { Seat }
 import ../rules/tally { Tally }
 import ./hemicycle { Hemicycle }
+import ./other_rules { OtherRules }
 import ./paint { Name }
 
 pub view Chamber(tally: Tally, lit: List<Seat>?) {
@@ -21,5 +22,6 @@ pub view Chamber(tally: Tally, lit: List<Seat>?) {
     <p class="balance">
       "{count.awarded()} awarded + {count.open()} awaiting a tie-break = {count.election.seats} available"
     </p>
+    <OtherRules tally={tally}/>
   </section>
 }
