@@ -7,6 +7,7 @@ import ./rules/seating
 import ./rules/tally { Tally }
 import ./views/chamber { Chamber }
 import ./views/entry_form { EntryForm }
+import ./views/every_quotient { EveryQuotient }
 import ./views/margins { Margins }
 import ./views/ranked_quotients { RankedQuotients }
 import ./views/summary { Summary }
@@ -47,4 +48,5 @@ view Results(tally: Tally) {
     <RankedQuotients tally={tally} on.point={@pointed = value}/>
   </div>
   <Margins tally={tally}/>
+  <EveryQuotient tally={tally}/>
 }

@@ -1,0 +1,36 @@
+import test_tabs { css }
+import ../steps { open_count, rows }
+
+with test_tabs
+
+const among = ".round:nth-child(1)"
+const within = ".round:nth-child(2)"
+
+test "each round has a table of its quotients" {
+  tab = open_count(4, [("Ost", 500, none), ("Nord", 250, 0), ("Süd", 125, 0)])
+  expect tab.texts(css(".round h3")) == ["Among alliances · 4 seats", "Within Alliance A · 2 seats"]
+  expect tab.texts(css(".round th")) == ["Step", "Ost", "Alliance A", "Step", "Nord", "Süd"]
+  expect rows(tab, among) == [
+    "Votes | 500 | 375",
+    "÷ 1 | ✓ 500.00 | ✓ 375.00",
+    "÷ 2 | ✓ 250.00 | ✓ 187.50",
+    "÷ 3 | 166.66 | 125.00",
+    "Seats awarded | 2 | 2",
+  ]
+  expect rows(tab, within) == [
+    "Votes | 250 | 125",
+    "÷ 1 | ✓ 250.00 | tie 125.00",
+    "÷ 2 | tie 125.00 | 62.50",
+    "Seats awarded | 1 | 0",
+  ]
+  tab.click("Keep dividing, once for every seat")
+  expect rows(tab, among)[4..] == ["÷ 4 | 125.00 | 93.75", "Seats awarded | 2 | 2"]
+}
+
+test "the tables follow the sheet as it shrinks" {
+  tab = open_count(4, [("Ost", 375, none), ("Nord", 250, 0), ("Süd", 125, 0)])
+  tab.type("Seats to fill", "1")
+  expect tab.texts(css(".round h3"))[1] == "Within Alliance A · 0 seats, and it ties for one more"
+  tab.click("Remove list 1")
+  expect rows(tab, among) == ["Votes | 375", "÷ 1 | ✓ 375.00", "Seats awarded | 1"]
+}

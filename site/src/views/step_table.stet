@@ -1,0 +1,54 @@
+import fields
+import extra/data_table
+import ../rules/count { Round }
+import ../rules/figures
+import ../rules/rounds
+import ../rules/tally { Tally }
+import ../rules/working { Cell, Step }
+import ./tables { one_page }
+
+data Line { step: Size, label: Text }
+Line is fields.Fields
+
+// A contender's column is named by its position.
+pub view StepTable(tally: Tally, round: Round, steps: List<Step>) {
+  live places = working.decimal_places(steps)
+  live lines = List.filled_by(steps.size, step => Line { step, label: steps[step].label })
+  live columns = columns_for(tally, round)
+  live table = data_table.table(@lines, line => line.label, @columns, query: one_page)
+
+  <data_table.Table
+    table={@table}
+    label="Working: {rounds.title(tally, round)}"
+    cards={false}
+    class="figures pin-first steps"
+  >
+    view cell(line, field) {
+      if field.to_int() is some(at) {
+        <Figure cell={steps[line.step].cells[at]} places={@places}/>
+      } else {
+        "{line.label}"
+      }
+    }
+  </data_table.Table>
+}
+
+view Figure(cell: Cell, places: Int) {
+  match cell {
+    :number(value) => <b>{figures.whole(value)}</b>
+    :quotient(value, fate) => <span class="is-{fate.name}">
+      if fate == :won { "✓ " } else if fate == :tied { "tie " }
+      {figures.decimal(value, places)}
+    </span>
+  }
+}
+
+fn columns_for(tally: Tally, round: Round) -> List<data_table.Column> {
+  var columns: List<data_table.Column> = [data_table.column("label", "Step", sortable: false)]
+  for at in 0..tally.count.split(round).shares.size {
+    name = rounds.contender(tally, round, at).name
+    columns.push(data_table.column("{at}", name, numeric: true, has_data: false))
+  }
+
+  columns
+}
