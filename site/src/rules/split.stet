@@ -63,6 +63,8 @@ pub fn Split.is_tied(self, at: Size) -> Bool {
   @open > 0 and @shares[at].next(@method).ties(@bar)
 }
 
+pub fn Split.total_votes(self) -> Int { @shares.sum(share => Int(share.votes)) }
+
 fn highest_next(method: Method, shares: [Share]) -> Quotient {
   claim every share in shares { not share.next(method).beats(result) }
   claim result.votes == 0 or any share in shares { share.next(method) == result }

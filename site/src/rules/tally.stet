@@ -71,7 +71,7 @@ pub fn Tally.seats_text(self, at: Position) -> Text {
   if @count.is_tied(at) { "{seats} or {seats + 1}" } else { "{seats}" }
 }
 
-pub fn Tally.total_votes(self) -> Int { @count.among.shares.sum(share => Int(share.votes)) }
+pub fn Tally.total_votes(self) -> Int { @count.among.total_votes() }
 
 pub fn Obstacle.advice(self) -> Text {
   match self {

@@ -1,30 +1,61 @@
+import widgets/tabs
 import ../rules/count { Round }
 import ../rules/figures
 import ../rules/rounds
 import ../rules/tally { Tally }
 import ../rules/working
+import ../rules/worksheet
 import ./step_table { StepTable }
 
+table Layout | title: Str {
+  deciding   | "Deciding quotients"
+  complete   | "All divisors"
+  on_paper   | "Swiss worksheet"
+}
+
 pub view EveryQuotient(tally: Tally) {
-  var shows_all = false
+  var chosen = Layout.deciding
+  live layouts =
+    Layout.all.filter(it => it != :on_paper or tally.count.election.method == :hagenbach_bischoff)
+  live layout = if @layouts.has(@chosen) { @chosen } else { :deciding }
 
   <section class="part working" aria-labelledby="working-title">
     <h2 id="working-title">"Every quotient"</h2>
-    <label>
-      <input type="checkbox" role="switch" checked={edit @shows_all}/>
-      "Keep dividing, once for every seat"
-    </label>
-    <div class="rounds">
+    <tabs.Tabs
+      id="layouts"
+      aria-label="Layouts"
+      items={@layouts}
+      selected={@layout}
+      on.select={@chosen = value}
+    >
+      view label(layout) { {layout.title} }
+    </tabs.Tabs>
+    <tabs.Panel id="layouts" class="rounds">
       for i, round in rounds.all(tally) key i {
-        split = tally.count.split(round)
-        divisors = if @shows_all { Int(split.seats) } else { working.deciding_divisors(split) }
-        <div class="round" class.is-wide={round == :among or split.shares.size > 3}>
-          <Heading tally={tally} round={round}/>
-          <StepTable tally={tally} round={round} steps={working.quotient_table(split, divisors)}/>
-        </div>
+        <Working tally={tally} round={round} layout={@layout}/>
       }
-    </div>
+    </tabs.Panel>
   </section>
+}
+
+view Working(tally: Tally, round: Round, layout: Layout) {
+  split = tally.count.split(round)
+  steps = match layout {
+    :deciding => working.quotient_table(split, working.deciding_divisors(split))
+    :complete => working.quotient_table(split, split.seats)
+    :on_paper => worksheet.steps(split)
+  }
+
+  <div class="round" class.is-wide={round == :among or split.shares.size > 2}>
+    <Heading tally={tally} round={round}/>
+    if layout == :on_paper {
+      <p class="note">
+        "The distribution number is " <b>{figures.whole(worksheet.distribution_number(split))}</b>
+        ", the next whole number above {figures.whole(split.total_votes())} ÷ {split.seats + 1}."
+      </p>
+    }
+    <StepTable tally={tally} round={round} steps={steps}/>
+  </div>
 }
 
 view Heading(tally: Tally, round: Round) {

@@ -23,7 +23,7 @@ test "each round has a table of its quotients" {
     "÷ 2 | tie 125.00 | 62.50",
     "Seats awarded | 1 | 0",
   ]
-  tab.click("Keep dividing, once for every seat")
+  tab.click("All divisors")
   expect rows(tab, among)[4..] == ["÷ 4 | 125.00 | 93.75", "Seats awarded | 2 | 2"]
 }
 
@@ -33,4 +33,22 @@ test "the tables follow the sheet as it shrinks" {
   expect tab.texts(css(".round h3"))[1] == "Within Alliance A · 0 seats, and it ties for one more"
   tab.click("Remove list 1")
   expect rows(tab, among) == ["Votes | 375", "÷ 1 | ✓ 375.00", "Seats awarded | 1"]
+}
+
+test "the Swiss worksheet has a first distribution, and then each remaining seat" {
+  tab = open_count(5, [("Ost", 430, none), ("Nord", 280, none), ("Süd", 190, none)])
+  tab.click("Swiss worksheet")
+  expect tab.is_visible("The distribution number is 151, the next whole number above 900 ÷ 6.")
+  expect rows(tab, among) == [
+    "Votes | 430 | 280 | 190",
+    "First distribution | 2 | 1 | 1",
+    "Seat 5 | ✓ 143.33 | 140.00 | 95.00",
+    "Seats awarded | 3 | 1 | 1",
+  ]
+  tab.type("Votes for list 1", "420")
+  expect rows(tab, among)[2..]
+    == ["Seat 5 | tie 140.00 | tie 140.00 | 95.00", "Seats awarded | 2 | 1 | 1"]
+  tab.type("Method", "Sainte-Laguë")
+  expect not tab.is_visible("Swiss worksheet")
+  expect rows(tab, among)[2] == "÷ 3 | ✓ 140.00 | ✓ 93.33 | 63.33"
 }
