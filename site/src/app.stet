@@ -1,5 +1,6 @@
 import icons { Icon }
 import site
+import widgets/dialog
 import widgets/tooltips
 import ./desk
 import ./rules/count { Round }
@@ -11,6 +12,7 @@ import ./views/every_quotient { EveryQuotient }
 import ./views/margins { Margins }
 import ./views/ranked_quotients { RankedQuotients }
 import ./views/summary { Summary }
+import ./views/toolbar { Toolbar }
 
 const config = site.Config { base: "./" }
 
@@ -21,6 +23,7 @@ view Page() {
         <h1>"Votes into council seats"</h1>
         <p>"An independent check of a proportional election. Your figures stay in this browser."</p>
       </hgroup>
+      <Toolbar/>
     </header>
     <main>
       <div class="inputs"><EntryForm/></div>
@@ -33,6 +36,7 @@ view Page() {
         }
       </div>
     </main>
+    <dialog.ConfirmDialog/>
     <tooltips.Tooltips/>
   </div>
 }

@@ -2,7 +2,21 @@
 import ./rules/figures
 import ./rules/sheet { Alliance, Color, Entry, Sheet }
 
-pub fn close_count() -> Sheet {
+pub table Example | title: Str {
+  close_count     | "A close count"
+  village_tie     | "A tie in a village"
+  city            | "A city parliament"
+}
+
+pub fn Example.sheet(self) -> Sheet {
+  match self {
+    :close_count => close_count()
+    :village_tie => village_tie()
+    :city => city()
+  }
+}
+
+fn close_count() -> Sheet {
   Sheet {
     title: "Musterwil commune council (example)",
     seats: "15",
@@ -14,6 +28,38 @@ pub fn close_count() -> Sheet {
       entry("Dorfliste", 1132, 0x8455b8),
       entry("FDP", 3468, 0x2668c5),
       entry("SVP", 4731, 0x2c7a45),
+    ],
+  }
+}
+
+fn village_tie() -> Sheet {
+  Sheet {
+    title: "Pattikon village council (example)",
+    seats: "7",
+    entries: [
+      entry("Forum", 612, 0x17a2a8, alliance: 0),
+      entry("SP", 348, 0xd63a3a, alliance: 0),
+      entry("Mitte", 640, 0xf08c1a),
+      entry("SVP", 1095, 0x2c7a45),
+    ],
+  }
+}
+
+fn city() -> Sheet {
+  Sheet {
+    title: "Beispielstadt city parliament (example)",
+    seats: "80",
+    entries: [
+      entry("AL", 118_406, 0xd1569b, alliance: 0),
+      entry("SP", 842_117, 0xd63a3a, alliance: 0),
+      entry("Grüne", 411_930, 0x7fb83a, alliance: 0),
+      entry("GLP", 305_548, 0xd9b921, alliance: 1),
+      entry("EVP", 69_274, 0x17a2a8, alliance: 1),
+      entry("Mitte", 187_362, 0xf08c1a, alliance: 1),
+      entry("Piraten", 24_815, 0x8455b8),
+      entry("FDP", 398_761, 0x2668c5, alliance: 2),
+      entry("SVP", 352_209, 0x2c7a45, alliance: 2),
+      entry("EDU", 27_053, 0x86603f, alliance: 2),
     ],
   }
 }

@@ -23,9 +23,10 @@ pub view EntryForm() {
     <label>
       "Election"
       <input
+        id="title"
         value={desk.current.title}
         placeholder="Commune and date"
-        on.input={desk.change(it => it.title = value)}
+        on.input={desk.type_in("title", it => it.title = value)}
       />
     </label>
     <div class="settings">
@@ -37,7 +38,7 @@ pub view EntryForm() {
           autocomplete="off"
           aria-invalid={not @seats.is_blank() and read_seats(@seats) is none}
           value={@seats}
-          on.input={desk.change(it => it.seats = value)}
+          on.input={desk.type_in("seats", it => it.seats = value)}
         />
       </label>
       <label>
@@ -87,7 +88,7 @@ view EntryRow(row: Size, entry: Entry) {
       placeholder="List {@number}"
       autocomplete="off"
       value={entry.name}
-      on.input={desk.change(it => it.entries[row].name = value)}
+      on.input={desk.type_in("name {row}", it => it.entries[row].name = value)}
     />
     <input
       class="votes"
@@ -96,7 +97,7 @@ view EntryRow(row: Size, entry: Entry) {
       inputmode="numeric"
       autocomplete="off"
       value={entry.votes}
-      on.input={desk.change(it => it.entries[row].votes = value)}
+      on.input={desk.type_in("votes {row}", it => it.entries[row].votes = value)}
     />
     <select
       aria-label="Alliance of list {@number}"
