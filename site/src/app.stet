@@ -1,11 +1,13 @@
 import icons { Icon }
 import site
 import widgets/dialog
+import widgets/toasts
 import widgets/tooltips
 import ./desk
 import ./rules/count { Round }
 import ./rules/seating
 import ./rules/tally { Tally }
+import ./sharing { LinkQuestion }
 import ./views/chamber { Chamber }
 import ./views/entry_form { EntryForm }
 import ./views/every_quotient { EveryQuotient }
@@ -36,7 +38,9 @@ view Page() {
         }
       </div>
     </main>
+    <LinkQuestion/>
     <dialog.ConfirmDialog/>
+    <toasts.ToastList/>
     <tooltips.Tooltips/>
   </div>
 }

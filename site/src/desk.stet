@@ -43,14 +43,18 @@ pub fn step_forward() {
   if @history.redo(edit changed) { save(changed) }
 }
 
-// Asks first if the sheet has someone's own figures. Returns false if they'd rather keep those.
+pub const replacement_warning = "This replaces the figures that you’ve entered."
+
+pub fn would_lose_work(other: Sheet) -> Bool {
+  is_example = Example.all.any(example => example.sheet() == @current)
+  not is_example and @current != Sheet.blank() and @current != other
+}
+
+// Returns false if the person would rather keep their own figures.
 pub fn replace_with(other: Sheet, question: Str) -> Bool {
-  is_own = @current != Sheet.blank() and not Example.all.any(example => example.sheet() == @current)
-  if is_own and @current != other {
-    detail = "This replaces the figures that you’ve entered."
-    if not await dialog.confirm(question, detail: detail, accept: "Replace", decline: "Keep mine") {
-      return false
-    }
+  if would_lose_work(other) {
+    agrees = await dialog.confirm(question, replacement_warning, "Replace", "Keep mine")
+    if not agrees { return false }
   }
 
   change(it => it = other)

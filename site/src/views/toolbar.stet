@@ -3,6 +3,7 @@ import widgets/menus
 import ../desk
 import ../examples { Example }
 import ../rules/sheet { Sheet }
+import ../sharing
 
 action start_new_count() {
   skip if running
@@ -35,6 +36,9 @@ pub view Toolbar() {
       on.click={desk.step_forward()}
     >
       <Icon name={icons.redo_2}/>
+    </button>
+    <button class="ghost" aria-label="Copy link" on.click={sharing.copy_link()}>
+      <Icon name={icons.link}/><span class="wide-only">"Copy link"</span>
     </button>
     <menus.Menu class="ghost">
       view label() { "Examples" <Icon name={icons.chevron_down}/> }

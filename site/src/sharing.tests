@@ -1,0 +1,38 @@
+import test_tabs { open_tab }
+import ./steps { example_seats, legend, open_count }
+
+with test_tabs
+
+fn link_to_a_count() -> Text {
+  tab = open_count(3, [("Ost", 600, none), ("Nord", 190, 0), ("Süd & Co", 110, 0)])
+  tab.click("Copy link")
+  link = tab.copied() else panic("nothing was copied")
+  expect link.starts_with("http")
+  "/#{link.cut('#').1 else ""}"
+}
+
+test "a link opens the same count in another browser, and only once" {
+  tab = open_tab(link_to_a_count(), browser: "phone")
+  expect legend(tab) == "Ost 2, Nord 1, Süd & Co 0"
+  tab.type("Votes for list 3", "200")
+  tab.reload()
+  expect legend(tab) == "Ost 2, Nord 0, Süd & Co 1" and not tab.is_visible("Keep mine")
+}
+
+test "a link doesn't replace one's own figures unasked" {
+  link = link_to_a_count()
+  tab = open_tab("/", browser: "phone")
+  tab.type("Election", "Our commune")
+  again = open_tab(link, browser: "phone")
+  again.click("Keep mine")
+  expect again.value("Election") == "Our commune"
+  tab.visit(link)
+  tab.click("Replace")
+  expect legend(tab) == "Ost 2, Nord 1, Süd & Co 0"
+}
+
+test "a link that was cut short is refused" {
+  tab = open_tab(link_to_a_count().first_bytes(60), browser: "phone")
+  expect tab.is_visible("That link is damaged, so its count wasn’t opened.")
+  expect legend(tab) == example_seats
+}
