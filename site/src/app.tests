@@ -68,3 +68,22 @@ test "the page still counts when the browser won't save" {
   tab.type("Votes for list 5", "1157")
   expect legend(tab) == "SP 4, Grüne 1, GLP 1, Mitte 2, Dorfliste 1, FDP 2, SVP 4"
 }
+
+test "the largest sheet is counted" {
+  set_time_limit(120s)
+  tab = open_count(200, List.filled_by(30, i => ("P{i}", 999_999_999 - i, none)))
+  expect tab.is_disabled("Add a list") and tab.count(css(".seat")) == 200
+  expect tab.texts(css(".legend b"))
+    == List<Text>.filled_by(30, i => if i < 20 { "7" } else { "6" })
+  tab.type("Votes for list 21", "999999980")
+  expect tab.is_visible("199 awarded + 1 awaiting a tie-break = 200 available")
+}
+
+test "a city's count follows a correction" {
+  tab = open_tab("/")
+  tab.click("Examples")
+  tab.click("A city parliament")
+  expect legend(tab).ends_with("FDP 12, SVP 11, EDU 0")
+  tab.type("Votes for list 10", "32020")
+  expect legend(tab).ends_with("FDP 12, SVP 10, EDU 1")
+}
