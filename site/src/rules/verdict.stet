@@ -9,10 +9,11 @@ pub type Firmness = tied | close | clear
 
 pub data Verdict { firmness: Firmness, headline: Text, details: List<Text> }
 
-// An error is small if it's within 0.5% of the votes, or if one ballot on the wrong pile could
+// An error is small if it's within 0.1% of the votes, or if three ballots on the wrong pile could
 // cause it. A ballot has a vote for each seat, which one list would then lose and another gain.
 pub fn small_error(tally: Tally) -> Int {
-  max(tally.total_votes() / 200, 2 * tally.count.election.seats)
+  misplaced_ballot = 2 * tally.count.election.seats
+  max(tally.total_votes() / 1000, 3 * misplaced_ballot)
 }
 
 pub fn Verdict.new(tally: Tally) -> Verdict {

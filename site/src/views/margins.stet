@@ -82,8 +82,8 @@ pub view Margins(tally: Tally) {
     <p class="note">
       "Press a margin to see the recount. It changes that list’s votes and no other’s. A gain wins "
       "a seat outright, and a loss either costs one or leaves it to a tie-break. Margins of up to "
-      "{figures.counted(@small, "vote")} are marked as close. That’s 0.5% of the votes, or one "
-      "ballot on the wrong pile if that’s more."
+      "{figures.counted(@small, "vote")} are marked as close. That’s 0.1% of the votes, or three "
+      "ballots on the wrong pile if that’s more."
     </p>
   </section>
   if @tried is some((seen, trial)) and seen == tally {

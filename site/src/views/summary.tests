@@ -14,19 +14,19 @@ test "the closest call is named, and making that error gives a tie" {
   expect says(tab, "Dorfliste and FDP tie for 1 seat, since 1’156 ÷ 1 = 3’468 ÷ 3.")
 }
 
-test "a result is close up to half a percent of the votes" {
-  tab = open_count(2, [("Nord", 6600, none), ("Süd", 3350, none), ("Ost", 50, none)])
+test "a result is close up to a thousandth of the votes" {
+  tab = open_count(2, [("Nord", 33_200, none), ("Süd", 16_650, none), ("Ost", 150, none)])
   expect says(tab, "Close: an error of 50 votes")
   expect says(tab, "With 50 fewer, Süd would be caught by Nord for a seat.")
-  tab.type("Votes for list 2", "3351")
+  tab.type("Votes for list 2", "16651")
   expect says(tab, "Clear: it takes an error of 51 votes to change the result.")
 }
 
-test "in a small commune, a result is close if one misplaced ballot could change it" {
-  tab = open_count(2, [("Nord", 60, none), ("Süd", 34, none)])
-  expect says(tab, "Close: an error of 4 votes")
-  tab.type("Votes for list 2", "35")
-  expect says(tab, "Clear: it takes an error of 5 votes")
+test "in a small commune, a result is close if three misplaced ballots could change it" {
+  tab = open_count(2, [("Nord", 60, none), ("Süd", 42, none)])
+  expect says(tab, "Close: an error of 12 votes")
+  tab.type("Votes for list 2", "43")
+  expect says(tab, "Clear: it takes an error of 13 votes")
 }
 
 test "a tie is reported for each round that has one" {
