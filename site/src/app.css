@@ -24,6 +24,6 @@ main, .results { display: grid; grid-template-columns: minmax(0, 1fr); align-con
 
 .side-by-side { display: grid; grid-template-columns: minmax(0, 1fr); gap: 2rem 2.5rem }
 
-@container (min-width: 42rem) {
-  .side-by-side { grid-template-columns: minmax(0, 1.15fr) minmax(23rem, 1fr) }
+@container (min-width: 45rem) {
+  .side-by-side { grid-template-columns: minmax(0, 1.15fr) minmax(25rem, 1fr) }
 }

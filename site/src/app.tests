@@ -87,3 +87,10 @@ test "a city's count follows a correction" {
   tab.type("Votes for list 10", "32020")
   expect legend(tab).ends_with("FDP 12, SVP 10, EDU 1")
 }
+
+test "the page and its margins fit a phone" {
+  tab = open_tab("/")
+  tab.resize(375, 800)
+  expect not tab.overflows_horizontally(css("html"))
+  expect not tab.overflows_horizontally(css(".margins .figures"))
+}

@@ -64,8 +64,10 @@ const floor_radius = 0.4
 // Lays out the fewest rows that have room, and gives each row seats in proportion to its length.
 pub fn plan(size: Size) -> Plan {
   rows = (F64(size) / 3.6).sqrt().round().to_int_clamped(1, 20)
-  depth = (1.0 - floor_radius) / F64(rows)
-  radii = List.filled_by(rows, row => floor_radius + depth * (F64(row) + 0.5))
+
+  // A single row keeps to the outside, and doesn't fill the whole depth.
+  depth = (1.0 - floor_radius) / max(F64(rows), 1.6)
+  radii = List.filled_by(rows, row => 1.0 - depth * (F64(rows - row) - 0.5))
 
   var places = List<Place>(), spacing = depth
   for row, radius in radii {

@@ -10,5 +10,5 @@
   border-radius: 1rem;
 }
 
-.legend b { white-space: nowrap }
+.legend b { padding-left: 0.45em; border-left: 1px solid var(--border); white-space: nowrap }
 .balance { color: var(--muted-foreground); font-size: 0.85rem; text-align: center }

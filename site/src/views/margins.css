@@ -6,3 +6,11 @@
 
 .is-close .amount { background: var(--close-wash); color: var(--primary-text); font-weight: 700 }
 .is-close .bar { background: var(--primary-text) }
+
+/* A phone has no room for the bars or the shares. */
+@media screen and (max-width: 40rem) {
+  .track, .margins :global(tr > :nth-child(3)) { display: none }
+  .margins :global(th), .margins :global(th *) { height: auto; text-align: inherit; white-space: normal }
+  .margins :global(.name) { max-width: 5.5rem }
+  .margins :global(:is(th, td)) { padding-inline: 0.25rem }
+}

@@ -34,10 +34,10 @@ pub view Margins(tally: Tally) {
   live columns = [
     data_table.column("name", "List"),
     data_table.column("votes", "Votes"),
-    data_table.column("share", "Share", numeric: true, cell_class: "wide-only", has_data: false),
+    data_table.column("share", "Share", numeric: true, has_data: false),
     data_table.column("seats", "Seats"),
     data_table.column("loss", "To lose a seat"),
-    data_table.column("gain", "To win one more"),
+    data_table.column("gain", "To gain a seat"),
   ]
   live table =
     data_table.table(@lines, line => "{line.number}", @columns, @query, on.query: @query = value)
@@ -54,7 +54,7 @@ pub view Margins(tally: Tally) {
 
   <section class="part margins" aria-labelledby="margins-title">
     <h2 id="margins-title">"Margins"</h2>
-    <data_table.Table table={@table} label="Margins" class="figures">
+    <data_table.Table table={@table} label="Margins" cards={false} class="figures">
       view cell(line, field) {
         match field {
           "name" => <Name name={line.name} colors={[line.color]}/>

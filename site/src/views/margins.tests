@@ -16,7 +16,7 @@ test "each list's margins are shown, and the close ones are marked" {
   ]
   expect tab.texts(css(".margin.is-close")) == ["+25", "−72"]
   expect tab.attribute(css(".margins tr:first-child td:last-child .bar"), "style") == "width: 67%;"
-  tab.click("To win one more")
+  tab.click("To gain a seat")
   expect rows(tab, ".margins")[0].starts_with("Dorfliste")
 }
 

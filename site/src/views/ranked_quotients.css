@@ -1,5 +1,6 @@
 .ranking { gap: 0.25rem }
 .ranking :global([role="tabpanel"]) { padding-top: 0 }
+.ranking :global([role="tablist"]) { flex-wrap: wrap; row-gap: 0 }
 .ranking :global([role="tab"]) { font-size: 0.85rem }
 .ranking :global(td) { padding-block: 0.15rem }
 .ranking :global(.name) { max-width: 9rem }
