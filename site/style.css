@@ -28,3 +28,8 @@
 
 /* Tables of figures are set more tightly than the data table's own style. */
 .figures :is(th, td) { height: auto; padding: 0.35rem 0.45rem }
+
+@media print {
+  [role="tab"][aria-selected="false"] { display: none }
+  .margins, .round { break-inside: avoid }
+}

@@ -57,4 +57,7 @@ view Results(tally: Tally) {
   </div>
   <Margins tally={tally}/>
   <EveryQuotient tally={tally}/>
+  <footer class="signatures">
+    <span>"Place and date"</span><span>"Entered by"</span><span>"Checked by"</span>
+  </footer>
 }

@@ -94,3 +94,11 @@ test "the page and its margins fit a phone" {
   expect not tab.overflows_horizontally(css("html"))
   expect not tab.overflows_horizontally(css(".margins .figures"))
 }
+
+test "a printout has the result and lines to sign, and no form" {
+  tab = open_tab("/")
+  expect tab.is_visible("Add a list") and not tab.is_visible("Checked by")
+  tab.set_printing(true)
+  expect tab.is_visible("Checked by") and not tab.is_visible("Add a list")
+  expect legend(tab) == example_seats
+}

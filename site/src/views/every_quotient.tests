@@ -52,3 +52,9 @@ test "the Swiss worksheet has a first distribution, and then each remaining seat
   expect not tab.is_visible("Swiss worksheet")
   expect rows(tab, among)[2] == "÷ 3 | ✓ 140.00 | ✓ 93.33 | 63.33"
 }
+
+test "many lists are spread over tables that fit on paper" {
+  tab = open_count(1, List.filled_by(9, i => ("P{i + 1}", i + 1, none)))
+  expect tab.texts(css(".round th")).join(" ") == "Step P1 P2 P3 P4 P5 Step P6 P7 P8 P9"
+  expect rows(tab, ".steps ~ .steps")[1] == "÷ 1 | 6.00 | 7.00 | 8.00 | ✓ 9.00"
+}

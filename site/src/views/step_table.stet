@@ -10,11 +10,23 @@ import ./tables { one_page }
 data Line { step: Size, label: Text }
 Line is fields.Fields
 
-// A contender's column is named by its position.
+// Paper can't scroll, so more contenders than this go on in another table.
+const max_columns = 7
+
 pub view StepTable(tally: Tally, round: Round, steps: List<Step>) {
   live places = working.decimal_places(steps)
+  live all = List.filled_by(tally.count.split(round).shares.size, at => Size(at))
+  live width = @all.size.ceil_div(@all.size.ceil_div(max_columns))
+
+  for i, contenders in @all.chunks(@width).map(part => part.list()) key i {
+    <Columns tally={tally} round={round} steps={steps} contenders={contenders} places={@places}/>
+  }
+}
+
+// A contender's column is named by its position.
+view Columns(tally: Tally, round: Round, steps: List<Step>, contenders: List<Size>, places: Int) {
   live lines = List.filled_by(steps.size, step => Line { step, label: steps[step].label })
-  live columns = columns_for(tally, round)
+  live columns = columns_for(tally, round, contenders)
   live table = data_table.table(@lines, line => line.label, @columns, query: one_page)
 
   <data_table.Table
@@ -25,7 +37,7 @@ pub view StepTable(tally: Tally, round: Round, steps: List<Step>) {
   >
     view cell(line, field) {
       if field.to_int() is some(at) {
-        <Figure cell={steps[line.step].cells[at]} places={@places}/>
+        <Figure cell={steps[line.step].cells[at]} places={places}/>
       } else {
         "{line.label}"
       }
@@ -43,9 +55,9 @@ view Figure(cell: Cell, places: Int) {
   }
 }
 
-fn columns_for(tally: Tally, round: Round) -> List<data_table.Column> {
+fn columns_for(tally: Tally, round: Round, contenders: [Size]) -> List<data_table.Column> {
   var columns: List<data_table.Column> = [data_table.column("label", "Step", sortable: false)]
-  for at in 0..tally.count.split(round).shares.size {
+  for at in contenders {
     name = rounds.contender(tally, round, at).name
     columns.push(data_table.column("{at}", name, numeric: true, has_data: false))
   }

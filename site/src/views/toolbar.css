@@ -1,1 +1,5 @@
 .toolbar { --gap: 0.25rem }
+
+@media print {
+  .toolbar { display: none }
+}

@@ -40,6 +40,13 @@ pub view Toolbar() {
     <button class="ghost" aria-label="Copy link" on.click={sharing.copy_link()}>
       <Icon name={icons.link}/><span class="wide-only">"Copy link"</span>
     </button>
+    <button
+      class="ghost wide-only"
+      disabled={desk.reading is :stopped(_)}
+      on.click={Window.print()}
+    >
+      <Icon name={icons.printer}/>"Print"
+    </button>
     <menus.Menu class="ghost">
       view label() { "Examples" <Icon name={icons.chevron_down}/> }
       for example in Example.all {
