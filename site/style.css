@@ -5,6 +5,8 @@
 :root {
   --radius: 4px;
   --font-sans: "Helvetica Neue", Helvetica, Inter, Arial, sans-serif;
+  /* A red focus ring would look like a mistake. */
+  --ring: light-dark(#2668c5, #8ab8ff);
   --tie: light-dark(#8a5a00, #f2c04d);
   --tie-wash: light-dark(#fff3d1, #3a2e10);
   --close-wash: light-dark(#fdecea, #3d1815);
@@ -22,6 +24,7 @@
   border-top: 2px solid var(--foreground);
 }
 
+.part > p { margin: 0 }
 .part h2 { font-size: 1.15rem; font-weight: 700; letter-spacing: -0.01em }
 
 .note { max-width: 46rem; color: var(--muted-foreground); font-size: 0.85rem }

@@ -70,8 +70,13 @@ view Chair(tally: Tally, seat: Seat, place: Place, radius: F64) {
 fn short_name(name: Str) -> Text {
   if name.char_count() <= 5 { return name }
   words = name.split(' ').filter(word => not word.is_empty())
-  letters = if words.size > 1 { words.map(word => first_letters(word, 1)).join("") } else { name }
+  letters = if words.size > 1 { words.map(initial).join("") } else { name }
   first_letters(letters, 4)
+}
+
+// A number is kept whole, or List 12 would look like List 1.
+fn initial(word: Str) -> Text {
+  if word.to_int() is none { first_letters(word, 1) } else { word }
 }
 
 fn first_letters(text: Str, limit: Int) -> Text {

@@ -4,6 +4,7 @@ import ../steps { open_count }
 with test_tabs
 
 expect short_name("Dorfliste") == "Dorf" and short_name("Überparteiliche  Liste") == "ÜL"
+expect short_name("List 12") == "L12"
 
 test "each seat is drawn with its list's name and color" {
   tab = open_tab("/")

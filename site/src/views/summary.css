@@ -1,5 +1,7 @@
 hgroup { display: flex; flex-flow: row wrap; align-items: baseline; justify-content: space-between; gap: 0 1rem }
-h2, p { overflow-wrap: anywhere }
+h2, p, li { overflow-wrap: anywhere }
+ul { display: grid; gap: 0.15rem; padding: 0.6rem 1rem; list-style: none }
+li { margin: 0 }
 
 .verdict {
   display: grid;

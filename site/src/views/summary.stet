@@ -7,6 +7,7 @@ import ../rules/verdict { Verdict }
 pub view Summary(tally: Tally) {
   election = tally.count.election
   verdict = Verdict(tally)
+  slips = warnings(desk.current)
 
   <section class="part" aria-labelledby="result-title">
     <hgroup>
@@ -17,6 +18,11 @@ pub view Summary(tally: Tally) {
         "{figures.counted(election.seats, "seat")} · {figures.counted(tally.total_votes(), "vote")} · {election.method.title}"
       </p>
     </hgroup>
+    if not slips.is_empty() {
+      <ul class="alert warning">
+        for slip in slips { <li>{slip}</li> }
+      </ul>
+    }
     <div class="verdict is-{verdict.firmness.name}" role="status">
       match verdict.firmness {
         :tied => <Icon name={icons.scale}/>
@@ -26,6 +32,5 @@ pub view Summary(tally: Tally) {
       <strong>{verdict.headline}</strong>
       <p>{verdict.details.join(" ")}</p>
     </div>
-    for warning in warnings(desk.current) { <p class="alert warning">{warning}</p> }
   </section>
 }
