@@ -102,3 +102,14 @@ test "a printout has the result and lines to sign, and no form" {
   expect tab.is_visible("Checked by") and not tab.is_visible("Add a list")
   expect legend(tab) == example_seats
 }
+
+test "random clicks and typing never break the page" {
+  set_time_limit(120s)
+  tab = open_count(4, [
+    ("Ost", 6, none), ("Nord", 3, 0), ("Süd", 3, 0), ("West", 0, 1), ("Tal", 0, 1),
+  ])
+  tab.click("Within Alliance B")
+  expect tab.is_visible("None of these lists has a vote.")
+  tab.click("Swiss worksheet")
+  tab.run_random_steps(150)
+}

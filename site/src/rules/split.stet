@@ -65,6 +65,19 @@ pub fn Split.is_tied(self, at: Size) -> Bool {
 
 pub fn Split.total_votes(self) -> Int { @shares.sum(share => Int(share.votes)) }
 
+// Nobody is awarded fewer seats than a rival who has no more votes, wherever they stand in the
+// list.
+pub proof fn is_never_overtaken(split: Split, own: Share, rival: Share) {
+  require split.shares.has(own) and split.shares.has(rival) and own.votes >= rival.votes
+  claim own.seats >= rival.seats
+
+  if own.seats < rival.seats {
+    rivals_last = split.method.quotient(rival.votes, rival.seats - 1)
+    is_at_least(own.next(split.method), rivals_last)
+    order_is_transitive(own.next(split.method), rivals_last, split.bar)
+  }
+}
+
 fn highest_next(method: Method, shares: [Share]) -> Quotient {
   claim every share in shares { not share.next(method).beats(result) }
   claim result.votes == 0 or any share in shares { share.next(method) == result }

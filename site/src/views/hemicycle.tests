@@ -23,3 +23,12 @@ test "allies sit together, and a seat that they tie for stays with them" {
   tab.type("Seats to fill", "6")
   expect tab.texts(css(".seat text")).join(" ") == "Nord Süd Ost Ost Ost Ost"
 }
+
+test "a list's seats take the color that's picked for it, and stay readable" {
+  tab = open_count(2, [("Nord", 150, none)])
+  expect tab.count(css(".mark.on-light")) == 0
+  tab.type("Color of list 1", "#0fee99")
+  tab.focus("Election")
+  expect tab.count(css(`.seat [fill="rgb(15 238 153)"]`)) == 2
+  expect tab.count(css(".mark.on-light")) == 2 and tab.value("Color of list 1") == "#0fee99"
+}
