@@ -7,6 +7,7 @@
   --font-sans: "Helvetica Neue", Helvetica, Inter, Arial, sans-serif;
   /* A red focus ring would look like a mistake. */
   --ring: light-dark(#2668c5, #8ab8ff);
+  --ring-foreground: light-dark(#fff, #111);
   --tie: light-dark(#8a5a00, #f2c04d);
   --tie-wash: light-dark(#fff3d1, #3a2e10);
   --close-wash: light-dark(#fdecea, #3d1815);
