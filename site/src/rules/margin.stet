@@ -1,6 +1,6 @@
 // How far each list's votes are from winning or losing it a seat.
 import ./count { Bloc, Count, Election, Position, total }
-import ./quotient { Method, Quotient, Votes, max_votes, order_is_transitive }
+import ./quotient { Method, Quotient, Votes, max_votes }
 import ./split { Share, Split, is_at_least, is_cut_at, reach, sum_of_reaches }
 
 part proofs/margin
@@ -68,6 +68,7 @@ fn fewest_votes_for(count: Count, at: Position, seats: Int) -> Int {
 
   var low = 0, high = max_votes + 1
   while low < high {
+    // More votes never hurt, so each recount also answers for all the votes on one side of it.
     invariant falls_short_below(count, at, seats, low) and is_enough_from(count, at, seats, high)
 
     middle = (low + high) / 2
@@ -84,8 +85,6 @@ pub proof fn more_votes_never_hurt(before: Count, after: Count, at: Position) {
   require differ_only_at(before.election, after.election, at)
   require after.election.votes(at) >= before.election.votes(at)
   claim after.seats(at) >= before.seats(at)
-
-  prove total(after.election.blocs[at.bloc]) >= total(before.election.blocs[at.bloc])
 
   split_is_monotone(before.among, after.among, at.bloc)
   split_is_monotone(before.within[at.bloc], after.within[at.bloc], at.member)

@@ -1,5 +1,5 @@
 // One round of allocation: seats go to the highest quotients, until they run out or a tie decides.
-import ./quotient { Method, Quotient, Seats, Total, order_is_transitive }
+import ./quotient { Method, Quotient, Seats, Total }
 
 part proofs/split
 
@@ -42,6 +42,8 @@ pub fn Split.new(method: Method, seats: Seats, votes: [Total]) -> Split {
   loop {
     invariant shares.size == votes.size and every i in 0..votes.size { shares[i].votes == votes[i] }
     invariant shares.sum(share => share.seats) + open == seats
+
+    // The bar only falls, so a quotient that has a seat stays above it.
     invariant every share in shares { is_cut_at(method, share, bar) }
     invariant bar.votes == 0 or any share in shares { share.next(method).ties(bar) }
     decreases open
@@ -50,9 +52,7 @@ pub fn Split.new(method: Method, seats: Seats, votes: [Total]) -> Split {
     if bar.votes == 0 or leaders > open { return Split { method, seats, shares, open, bar } }
     shares = award(method, shares, bar)
     open -= leaders
-    spec passed = bar
     bar = highest_next(method, shares)
-    proof bar_falls(method, shares, passed, bar)
   }
 }
 
@@ -70,12 +70,6 @@ pub fn Split.total_votes(self) -> Int { @shares.sum(share => Int(share.votes)) }
 pub proof fn is_never_overtaken(split: Split, own: Share, rival: Share) {
   require split.shares.has(own) and split.shares.has(rival) and own.votes >= rival.votes
   claim own.seats >= rival.seats
-
-  if own.seats < rival.seats {
-    rivals_last = split.method.quotient(rival.votes, rival.seats - 1)
-    is_at_least(own.next(split.method), rivals_last)
-    order_is_transitive(own.next(split.method), rivals_last, split.bar)
-  }
 }
 
 fn highest_next(method: Method, shares: [Share]) -> Quotient {

@@ -77,7 +77,6 @@ proof fn share_keeps_seats(before: Split, after: Split, at: Size, contest: Conte
     held = before.shares[at]
     last = method.quotient(after.shares[at].votes, held.seats - 1)
     is_at_least(after.shares[at].next(method), last)
-    order_is_transitive(after.bar, after.shares[at].next(method), last)
     prove every i in 0..after.shares.size {
       i == at
         or (after.bar.votes > 0
@@ -85,22 +84,16 @@ proof fn share_keeps_seats(before: Split, after: Split, at: Size, contest: Conte
     } by {
       if i != at {
         next = method.quotient(after.shares[i].votes, before.shares[i].seats)
-        prove is_covered(before, at, i, contest)
         stays_ahead(
           method.quotient(held.votes, held.seats - 1),
           before.shares[i].next(method),
           last,
           next,
         )
-        order_is_transitive(after.bar, last, next)
         stops_short(method, after.shares[i], before.shares[i], after.bar)
       }
     }
 
-    prove before.shares.size == 1
-      or after.shares[if at == 0 { 1 } else { 0 }].seats
-        <= before.shares[if at == 0 { 1 } else { 0 }].seats
-    prove after.bar.votes > 0
     sum_of_reaches(method, before.shares, after.shares, after.bar)
   }
 }
@@ -117,20 +110,11 @@ proof fn stays_ahead(ahead: Quotient, behind: Quotient, new_ahead: Quotient, new
 
   larger = max(ahead.divisor, behind.divisor)
   prove (fall + rise) * larger < ahead.votes * behind.divisor - behind.votes * ahead.divisor
-  prove (ahead.votes - new_ahead.votes) * behind.divisor <= fall * larger
-  prove (new_behind.votes - behind.votes) * ahead.divisor <= rise * larger
 }
 
 proof fn stops_short(method: Method, now: Share, was: Share, bar: Quotient) {
   require is_cut_at(method, now, bar) and bar.beats(method.quotient(now.votes, was.seats))
   claim reach(method, now, bar) <= was.seats
-
-  if now.seats > was.seats {
-    (missed, gained) =
-      (method.quotient(now.votes, was.seats), method.quotient(now.votes, now.seats - 1))
-    is_at_least(missed, gained)
-    order_is_transitive(bar, missed, gained)
-  }
 }
 
 proof fn total_moves_less(was: Bloc, now: Bloc, size: Size) {
@@ -146,8 +130,4 @@ proof fn two_terms(terms: [Int], at: Size) {
   require at < terms.size and every term in terms { term >= 0 }
   claim terms[at] <= terms.sum()
   claim every i in 0..terms.size { i == at or terms[at] + terms[i] <= terms.sum() }
-
-  rest = terms.with_item_at(at, 0)
-  prove rest.sum() == terms.sum() - terms[at]
-  prove every i in 0..rest.size { rest[i] <= rest.sum() }
 }

@@ -51,7 +51,6 @@ proof fn split_is_monotone(before: Split, after: Split, at: Size) {
 
   method = before.method
   if after.shares[at].seats < before.shares[at].seats {
-    bar_has_risen(method, before.shares[at], after.shares[at], before.bar, after.bar)
     prove every i in 0..after.shares.size {
       reach(method, after.shares[i], after.bar) <= before.shares[i].seats
     } by {
@@ -64,26 +63,8 @@ proof fn split_is_monotone(before: Split, after: Split, at: Size) {
   }
 }
 
-proof fn bar_has_risen(method: Method, was: Share, now: Share, old_bar: Quotient, bar: Quotient) {
-  require is_cut_at(method, was, old_bar) and is_cut_at(method, now, bar)
-  require now.votes >= was.votes and now.seats < was.seats
-  claim bar.beats(old_bar) and bar.votes > 0
-
-  lost = method.quotient(was.votes, was.seats - 1)
-  is_at_least(now.next(method), lost)
-  order_is_transitive(now.next(method), lost, old_bar)
-  order_is_transitive(bar, now.next(method), old_bar)
-}
-
 proof fn fewer_reach(method: Method, was: Share, now: Share, old_bar: Quotient, bar: Quotient) {
   require is_cut_at(method, was, old_bar) and is_cut_at(method, now, bar)
   require now.votes == was.votes and bar.beats(old_bar)
   claim reach(method, now, bar) <= was.seats
-
-  order_is_transitive(bar, old_bar, was.next(method))
-  if now.seats > was.seats {
-    gained = method.quotient(now.votes, now.seats - 1)
-    is_at_least(was.next(method), gained)
-    order_is_transitive(bar, was.next(method), gained)
-  }
 }

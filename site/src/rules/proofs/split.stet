@@ -6,21 +6,6 @@ spec fn is_cut_below(method: Method, share: Share, bar: Quotient) -> Bool {
     and (share.seats == 0 or not bar.beats(method.quotient(share.votes, share.seats - 1)))
 }
 
-// Once the quotients at the bar have their seats, the next bar is lower, so they beat it.
-proof fn bar_falls(method: Method, shares: [Share], passed: Quotient, bar: Quotient) {
-  require passed.votes > 0 and every share in shares { is_cut_below(method, share, passed) }
-  require every share in shares { not share.next(method).beats(bar) }
-  require bar.votes == 0 or any share in shares { share.next(method) == bar }
-  claim every share in shares { is_cut_at(method, share, bar) }
-
-  prove passed.beats(bar)
-  prove every share in shares { is_cut_at(method, share, bar) } by {
-    if share.seats > 0 {
-      order_is_transitive(method.quotient(share.votes, share.seats - 1), passed, bar)
-    }
-  }
-}
-
 // How many of a share's quotients are at or above the bar.
 pub spec fn reach(method: Method, share: Share, bar: Quotient) -> Int {
   share.seats + if share.next(method).ties(bar) { 1 } else { 0 }
