@@ -1,7 +1,8 @@
-test "a chamber of any size has a place for each seat, and no two overlap" {
+test "a chamber of any size has its seats from left to right, and no two overlap" {
   for size in 1..=200 {
     Plan { places, seat_radius } = plan(size)
     expect places.size == size
+    expect places.map(place => place.turn) == places.map(place => place.turn).sorted()
     points = places.map(place => (place.x(), place.y()))
     for i, (x, y) in points {
       expect places[i].radius + seat_radius <= 1.0 and y + seat_radius <= 0.0

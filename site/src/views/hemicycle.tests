@@ -32,3 +32,12 @@ test "a list's seats take the color that's picked for it, and stay readable" {
   expect tab.count(css(`.seat [fill="rgb(15 238 153)"]`)) == 2
   expect tab.count(css(".mark.on-light")) == 2 and tab.value("Color of list 1") == "#0fee99"
 }
+
+test "an alliance's arc spans just its seats" {
+  tab = open_count(4, [("Ost", 200, none), ("Nord", 100, 0), ("Süd", 100, 0)])
+  path = tab.attribute(css(".band"), "d") else panic("there's no arc")
+  numbers = path.split(' ').filter_map(word => word.to_float()).map(number => number.round())
+
+  // It has the right half, from the top down to the floor, less a gap at each end.
+  expect numbers[..2] == [5.0, -208.0] and numbers[7..] == [208.0, -5.0]
+}

@@ -55,6 +55,17 @@ test "pointing at a quotient lights its seats" {
   tab = open_tab("/")
   tab.hover(css(".ranking td", text: "6’087.00"))
   expect tab.texts(css(".seat:not(.faded) text")).join(" ") == "SP SP SP SP Grüne"
+  tab.click("Within Alliance B")
+  tab.hover(css(".ranking td", text: "1’342.00"))
+  expect tab.texts(css(".seat:not(.faded) text")) == ["Mitte", "Mitte"]
   tab.hover(css("h1"))
   expect tab.count(css(".faded")) == 0
+}
+
+test "a seat that's won by a ten-thousandth doesn't look like a tie" {
+  tab = open_count(200, [("Nord", 99_999, none), ("Süd", 100_999, none)])
+  expect rows(tab, ".ranking")[14..16]
+    == ["200 | Süd | 100’999 ÷ 101 | 999.99009 | won", "201 | Nord | 99’999 ÷ 100 | 999.99000 | –"]
+  expect rows(tab, ".round")[100..102]
+    == ["÷ 100 | 999.99000 | ✓ 1’009.99000", "÷ 101 | 990.08910 | ✓ 999.99009"]
 }
