@@ -78,16 +78,43 @@ fn closer_of(known: Contest?, round: Round, split: Split) -> Contest? {
 
       if rival == holder or held.seats == 0 { continue }
       votes = distance(split.method.quotient(held.votes, held.seats - 1), other.next(split.method))
-      if closest is some(best) and best.votes <= votes { continue }
-      closest = Contest { round, holder, rival, votes }
+      contest = Contest { round, holder, rival, votes }
+      if closest is some(best) and not is_closer(split, contest, best) { continue }
+      closest = contest
     }
   }
 
   closest
 }
 
-// The fewest votes that close the gap between two quotients.
+// Two contests can take the same whole number of votes, and yet only one of their seats would move.
+// That's the one in the earlier round, or within a round, the one whose exact gap is smaller.
+fn is_closer(split: Split, contest: Contest, best: Contest) -> Bool {
+  if contest.votes != best.votes or contest.round != best.round {
+    return contest.votes < best.votes
+  }
+
+  (own, other) = (contest.gap_in(split), best.gap_in(split))
+  own.numerator * other.denominator < other.numerator * own.denominator
+}
+
+// The votes that bring two quotients level, as an exact fraction.
+data Gap { numerator: Int, denominator: Int }
+
+fn Gap.new(ahead: Quotient, behind: Quotient) -> Gap {
+  Gap {
+    numerator: ahead.votes * behind.divisor - behind.votes * ahead.divisor,
+    denominator: max(ahead.divisor, behind.divisor),
+  }
+}
+
+fn Contest.gap_in(self, split: Split) -> Gap {
+  held = split.shares[@holder]
+  Gap(split.method.quotient(held.votes, held.seats - 1), split.shares[@rival].next(split.method))
+}
+
+// The fewest whole votes that close the gap.
 fn distance(ahead: Quotient, behind: Quotient) -> Int {
-  gap = ahead.votes * behind.divisor - behind.votes * ahead.divisor
-  gap.ceil_div(max(ahead.divisor, behind.divisor))
+  gap = Gap(ahead, behind)
+  gap.numerator.ceil_div(gap.denominator)
 }
