@@ -40,6 +40,19 @@ test "a mistyped number withholds the result until it's mended" {
   expect legend(tab) == example_seats
 }
 
+test "a separator out of place withholds the result, and the page says where one may go" {
+  tab = open_tab("/")
+  for slip in ["4'21", "4'2122", "4212 1875"] {
+    tab.type("Votes for list 1", slip)
+    expect legend(tab) == "" and tab.attribute("Votes for list 1", "aria-invalid") == "true"
+    expect tab.has_text(css(".empty"), "The votes for SP must be a whole number")
+    expect tab.has_text(css(".empty"), "An apostrophe or a space can only mark thousands.")
+  }
+
+  tab.type("Votes for list 1", "4 212")
+  expect legend(tab) == example_seats
+}
+
 test "lists can be added and removed" {
   tab = open_count(3, [("Nord", 200, none), ("Süd", 90, none)])
   tab.click("Add a list")

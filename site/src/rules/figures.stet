@@ -4,12 +4,36 @@ import ./quotient { Quotient, Tenths }
 
 // A point or a comma is refused, since it could mark either thousands or decimals.
 pub fn read_whole(text: Str) -> Int? {
-  var digits = ""
-  for char in text.chars {
-    if char is not ('\'' | '’' | '‘' | ' ' | '\u{a0}' | '\u{202f}') { digits.push_char(char) }
+  plain = unicode.trim(text).replace("’", "'").replace("‘", "'")
+  read_plain(plain.replace("\u{a0}", " ").replace("\u{202f}", " "))
+}
+
+// Reads a number whose separators are all apostrophes or all spaces. One that's out of place is
+// refused, since it points to a digit too few or too many, or to two numbers in one field.
+fn read_plain(text: [u8]) -> Int? {
+  spec digits = text.filter(byte => byte.is_digit())
+  spec is_proper = (every byte in text { byte.is_digit() })
+    or is_in_thousands(text, '\'')
+    or is_in_thousands(text, ' ')
+  claim result == if is_proper { digits.parse_digits(10) } else { none }
+
+  if text.first_where(byte => not byte.is_digit()) is some(mark) {
+    if mark is not ('\'' | ' ') or text[0] is not '1'..='9' { return none }
+    for at, byte in text {
+      fits = if (text.size - at) % 4 == 0 { byte == mark } else { byte.is_digit() }
+      if not fits { return none }
+    }
   }
 
-  unicode.trim(digits).parse_digits(10)
+  text.filter(byte => byte.is_digit()).parse_digits(10)
+}
+
+// One to three digits with no leading zero, and then groups of the mark and three digits.
+spec fn is_in_thousands(text: [u8], mark: u8) -> Bool {
+  lead = text.size % 4
+  lead > 0 and text[0] != '0' and every at, byte in text {
+    if at % 4 == lead { byte == mark } else { byte.is_digit() }
+  }
 }
 
 pub fn whole(number: Int) -> Text { number.with_commas().replace(",", "’") }

@@ -78,7 +78,7 @@ pub fn Obstacle.advice(self) -> Text {
     :no_votes => "Enter each list’s votes, and the seats appear here."
     :no_seats => "Enter the number of seats, and then each list’s votes."
     :bad_seats => "The seats must be a whole number from 1 to {max_seats}."
-    :bad_votes(name) => "The votes for {name} must be a whole number up to {figures.whole(max_votes)}, with no point or comma."
+    :bad_votes(name) => "The votes for {name} must be a whole number up to {figures.whole(max_votes)}, with no point or comma. An apostrophe or a space can only mark thousands."
   }
 }
 

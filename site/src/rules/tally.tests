@@ -4,7 +4,10 @@ fn sheet_of(votes: [Text], seats: Str = "5") -> Sheet {
 
 expect read_sheet(sheet_of(["5", "1.200"])) is :stopped(:bad_votes("List 2"))
 expect read_sheet(sheet_of(["1000000000"])) is :stopped(:bad_votes("List 1"))
-expect read_sheet(sheet_of(["5"], seats: each("0", "201", "x"))) is :stopped(:bad_seats)
+
+expect read_sheet(sheet_of(["5"], seats: each("0", "201", "x", "1 5", "1'5")))
+  is :stopped(:bad_seats)
+
 expect read_sheet(sheet_of(["5"], seats: " ")) is :stopped(:no_seats)
 expect read_sheet(sheet_of(["0", ""])) is :stopped(:no_votes)
 expect read_sheet(sheet_of([])) is :stopped(:no_votes)
