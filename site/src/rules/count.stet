@@ -77,6 +77,16 @@ pub fn Count.split(self, round: Round) -> read Split {
   }
 }
 
+// Whether the round is within a bloc that ties for one more seat.
+pub fn Count.may_gain_seat(self, round: Round) -> Bool {
+  round is :within(bloc) and @among.is_tied(bloc)
+}
+
+// The most seats that the round may have to share.
+pub fn Count.most_seats(self, round: Round) -> Int {
+  @split(round).seats + if @may_gain_seat(round) { 1 } else { 0 }
+}
+
 // The seats that a list has whatever a tie-break decides.
 pub fn Count.seats(self, at: Position) -> Seats {
   require @election.has(at)
@@ -90,8 +100,7 @@ pub fn Count.is_tied(self, at: Position) -> Bool {
   require @election.has(at)
 
   inner = @within[at.bloc]
-  is_next_in_line = inner.shares[at.member].next(inner.method).ties(inner.bar)
-  is_next_in_line and (inner.open > 0 or @among.is_tied(at.bloc))
+  inner.is_next_in_line(at.member) and (inner.open > 0 or @among.is_tied(at.bloc))
 }
 
 pub fn Count.awarded(self) -> Int {

@@ -1,14 +1,15 @@
 // A round's quotients, from the highest down.
+import ./count { Count, Round }
 import ./quotient { Quotient, Seats, max_seats }
-import ./split { Split }
+import ./ties
 
 pub type Fate = won | tied | missed
 
 // What became of the quotient that a contender has when it holds this many seats.
-pub fn fate(split: Split, contender: Size, held: Seats) -> Fate {
-  seats = split.shares[contender].seats
+pub fn fate(count: Count, round: Round, contender: Size, held: Seats) -> Fate {
+  seats = count.split(round).shares[contender].seats
   if held < seats { return :won }
-  if held == seats and split.is_tied(contender) { :tied } else { :missed }
+  if held == seats and ties.involve(count, round, contender) { :tied } else { :missed }
 }
 
 // Equal quotients have the same rank.
@@ -17,13 +18,14 @@ pub data Ranked { rank: Int, contender: Size, quotient: Quotient, fate: Fate }
 const runners_up = 3
 
 // Every quotient that won a seat or ties for one, and then the runners-up.
-pub fn ranked(split: Split) -> List<Ranked> {
+pub fn ranked(count: Count, round: Round) -> List<Ranked> {
+  split = count.split(round)
   var all = List<Ranked>()
   for contender, share in split.shares {
     if share.votes == 0 { continue }
     for held in 0..=min(share.seats + runners_up, max_seats) {
       quotient = split.method.quotient(share.votes, held)
-      all.push(Ranked { rank: 1, contender, quotient, fate: fate(split, contender, held) })
+      all.push(Ranked { rank: 1, contender, quotient, fate: fate(count, round, contender, held) })
     }
   }
 

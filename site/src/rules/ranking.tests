@@ -3,8 +3,9 @@ import ./model { SmallElection }
 
 test "the winners come first, then those that tie, and then the rest" (small: SmallElection) {
   if not small.has_votes() { return }
-  split = Count(small.election()).among
-  fates = ranked(split).map(it => it.fate)
+  count = Count(small.election())
+  split = count.among
+  fates = ranked(count, :among).map(it => it.fate)
   expect fates == fates.sorted_by(it => Int(it))
   expect fates.count(it => it == :won) + split.open == small.seats
   tied = fates.count(it => it == :tied)

@@ -56,11 +56,21 @@ pub fn Split.new(method: Method, seats: Seats, votes: [Total]) -> Split {
   }
 }
 
+// Whether the contender at this position has the highest quotient that has no seat.
+pub fn Split.is_next_in_line(self, at: Size) -> Bool {
+  require at < @shares.size
+
+  @shares[at].next(@method).ties(@bar)
+}
+
+// How many are next in line.
+pub fn Split.leaders(self) -> Int { @shares.count(share => share.next(@method).ties(@bar)) }
+
 // Whether the contender at this position takes part in a tie-break.
 pub fn Split.is_tied(self, at: Size) -> Bool {
   require at < @shares.size
 
-  @open > 0 and @shares[at].next(@method).ties(@bar)
+  @open > 0 and @is_next_in_line(at)
 }
 
 pub fn Split.total_votes(self) -> Int { @shares.sum(share => Int(share.votes)) }

@@ -1,9 +1,9 @@
 // Says in words how firm the result is.
 import ./closest { Contest, closest_contest }
-import ./count { Round }
 import ./figures { counted, listed }
 import ./rounds
 import ./tally { Tally }
+import ./ties { Tie }
 
 pub type Firmness = tied | close | clear
 
@@ -57,22 +57,21 @@ fn describe_contest(tally: Tally, contest: Contest) -> Text {
 
 fn tied(tally: Tally) -> Verdict {
   open = tally.count.open()
-  var details = rounds.all(tally).filter_map(round => describe_tie(tally, round))
+  var details = ties.all(tally.count).map(tie => describe_tie(tally, tie))
   details.push("This page doesn’t break ties. Your election law says how, often by drawing lots.")
   verb = if open == 1 { "awaits" } else { "await" }
   Verdict { firmness: :tied, headline: "Tie: {counted(open, "seat")} {verb} a tie-break.", details }
 }
 
-fn describe_tie(tally: Tally, round: Round) -> Text? {
-  split = tally.count.split(round)
-  if split.open == 0 { return none }
-  var names = List<Text>(), divisions = List<Text>()
-  for at, share in split.shares {
-    if not split.is_tied(at) { continue }
-    names.push(rounds.contender(tally, round, at).name)
-    divisions.push(figures.division(share.next(split.method)))
+fn describe_tie(tally: Tally, tie: Tie) -> Text {
+  split = tally.count.split(tie.round)
+  names = listed(tie.contenders.map(at => rounds.contender(tally, tie.round, at).name))
+  divisions = tie.contenders.map(at => figures.division(split.shares[at].next(split.method)))
+  stake = "for {counted(tie.seats, "seat")}, since {divisions.join(" = ")}"
+  match tie.round {
+    :among => "{names} tie {stake}."
+    :within(bloc) if tie.is_follow_up =>
+      "If {rounds.bloc_name(tally, bloc)} wins its tie-break, {names} tie {stake}."
+    :within(bloc) => "Within {rounds.bloc_name(tally, bloc)}, {names} tie {stake}."
   }
-
-  opening = if round == :among { "" } else { "{rounds.title(tally, round)}, " }
-  "{opening}{listed(names)} tie for {counted(split.open, "seat")}, since {divisions.join(" = ")}."
 }

@@ -1,8 +1,8 @@
 // A round's arithmetic, laid out to be checked by hand, with a column for each contender.
+import ./count { Count, Round }
 import ./figures
 import ./quotient { Quotient }
 import ./ranking { Fate }
-import ./split { Split }
 
 pub type Cell = number(Int) | quotient(Quotient, Fate)
 
@@ -13,18 +13,19 @@ pub fn numbers(label: Str, values: [Int]) -> Step {
 }
 
 // How many divisors it takes to reach a quotient without a seat in every column.
-pub fn deciding_divisors(split: Split) -> Int {
-  most = split.shares.map(share => Int(share.seats)).max() else 0
-  min(most + 1, split.seats)
+pub fn deciding_divisors(count: Count, round: Round) -> Int {
+  most = count.split(round).shares.map(share => Int(share.seats)).max() else 0
+  min(most + 1, count.most_seats(round))
 }
 
-pub fn quotient_table(split: Split, divisors: Int) -> List<Step> {
+pub fn quotient_table(count: Count, round: Round, divisors: Int) -> List<Step> {
+  split = count.split(round)
   var steps: List<Step> = [numbers("Votes", split.shares.map(share => Int(share.votes)))]
   for held in 0..divisors {
     cells = List.filled_by(split.shares.size, at => {
       Cell.quotient(
         split.method.quotient(split.shares[at].votes, held),
-        ranking.fate(split, at, held),
+        ranking.fate(count, round, at, held),
       )
     })
 

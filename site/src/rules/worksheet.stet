@@ -8,7 +8,9 @@ import ./working { Cell, Step, numbers }
 // The next whole number above the votes divided by one more than the seats.
 pub fn distribution_number(split: Split) -> Int { split.total_votes() / (split.seats + 1) + 1 }
 
-pub fn steps(split: Split) -> List<Step> {
+// `may_gain_seat` is for an alliance that ties for one more seat, which its lists may tie for in
+// turn.
+pub fn steps(split: Split, may_gain_seat: Bool = false) -> List<Step> {
   votes = split.shares.map(share => share.votes)
   var held = votes.map(own => own / distribution_number(split))
   var all: List<Step> = [
@@ -24,6 +26,14 @@ pub fn steps(split: Split) -> List<Step> {
     label = if last == given + 1 { "Seat {last}" } else { "Seats {given + 1}–{last}" }
     all.push(Step { label, cells })
     if is_stuck { break }
+  }
+
+  if may_gain_seat and held.sum() == split.seats {
+    var if_won = copy held
+    cells = award_highest(votes, edit if_won, 1)
+    if if_won == held {
+      all.push(Step { label: "Seat {split.seats + 1}, if won", cells })
+    }
   }
 
   all.push(numbers("Seats awarded", held))

@@ -39,11 +39,12 @@ pub view EveryQuotient(tally: Tally) {
 }
 
 view Working(tally: Tally, round: Round, layout: Layout) {
-  split = tally.count.split(round)
+  count = tally.count
+  split = count.split(round)
   steps = match layout {
-    :deciding => working.quotient_table(split, working.deciding_divisors(split))
-    :complete => working.quotient_table(split, split.seats)
-    :on_paper => worksheet.steps(split)
+    :deciding => working.quotient_table(count, round, working.deciding_divisors(count, round))
+    :complete => working.quotient_table(count, round, count.most_seats(round))
+    :on_paper => worksheet.steps(split, may_gain_seat: count.may_gain_seat(round))
   }
 
   <div class="round" class.is-wide={round == :among or split.shares.size > 2}>
@@ -63,7 +64,7 @@ view Heading(tally: Tally, round: Round) {
     {rounds.title(tally, round)}
     <span class="muted">
       " · {figures.counted(tally.count.split(round).seats, "seat")}"
-      if round is :within(bloc) and tally.count.among.is_tied(bloc) { ", and it ties for one more" }
+      if tally.count.may_gain_seat(round) { ", and it ties for one more" }
     </span>
   </h3>
 }

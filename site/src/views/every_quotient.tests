@@ -27,6 +27,25 @@ test "each round has a table of its quotients" {
   expect rows(tab, among)[4..] == ["÷ 4 | 125.00 | 93.75", "Seats awarded | 2 | 2"]
 }
 
+test "every layout marks a tie that would follow an alliance's tie-break" {
+  tab = open_count(5, [("Nord", 300, 0), ("Süd", 300, 0), ("Ost", 600, none)])
+  expect rows(tab, within)[1..]
+    == ["÷ 1 | ✓ 300.00 | ✓ 300.00", "÷ 2 | tie 150.00 | tie 150.00", "Seats awarded | 1 | 1"]
+  tab.click("All divisors")
+  expect rows(tab, within)[2..4] == ["÷ 2 | tie 150.00 | tie 150.00", "÷ 3 | 100.00 | 100.00"]
+  tab.click("Swiss worksheet")
+  expect rows(tab, within)[2..]
+    == ["Seat 3, if won | tie 150.00 | tie 150.00", "Seats awarded | 1 | 1"]
+  tab.type("Votes for list 1", "301")
+  tab.type("Votes for list 2", "299")
+  expect rows(tab, within)[2..] == ["Seats awarded | 1 | 1"]
+}
+
+test "that tie has a row even if the alliance has no seat yet" {
+  tab = open_count(1, [("Nord", 300, 0), ("Süd", 300, 0), ("Ost", 600, none)])
+  expect rows(tab, within)[1..] == ["÷ 1 | tie 300.00 | tie 300.00", "Seats awarded | 0 | 0"]
+}
+
 test "the tables follow the sheet as it shrinks" {
   tab = open_count(4, [("Ost", 375, none), ("Nord", 250, 0), ("Süd", 125, 0)])
   tab.type("Seats to fill", "1")

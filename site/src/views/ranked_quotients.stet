@@ -108,7 +108,7 @@ fn foldable(all: [Line]) -> Int {
 }
 
 fn lines(tally: Tally, round: Round) -> List<Line> {
-  ranked = ranking.ranked(tally.count.split(round))
+  ranked = ranking.ranked(tally.count, round)
   places = figures.places_to_tell_apart(ranked.map(it => it.quotient))
   ranked.map(it => {
     is_shared = ranked.count(other => other.rank == it.rank) > 1

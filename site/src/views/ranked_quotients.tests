@@ -34,6 +34,18 @@ test "equal quotients share a rank" {
   ]
 }
 
+test "allies' equal quotients are tied only while their alliance ties for a seat" {
+  tab = open_count(5, [("Nord", 300, 0), ("Süd", 300, 0), ("Ost", 600, none)])
+  tab.click("Within Alliance A")
+  expect rows(tab, ".ranking")[2..5] == [
+    "=3 | Nord | 300 ÷ 2 | 150.00 | tied",
+    "=3 | Süd | 300 ÷ 2 | 150.00 | tied",
+    "=5 | Nord | 300 ÷ 3 | 100.00 | –",
+  ]
+  tab.type("Votes for list 3", "601")
+  expect rows(tab, ".ranking")[2] == "=3 | Nord | 300 ÷ 2 | 150.00 | –"
+}
+
 test "the first round is shown if the chosen alliance is dissolved" {
   tab = open_tab("/")
   tab.click("Within Alliance B")

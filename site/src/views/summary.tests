@@ -36,6 +36,17 @@ test "a tie is reported for each round that has one" {
   expect says(tab, "Within Alliance C, Nord and Süd tie for 1 seat, since 150 ÷ 1 = 150 ÷ 1.")
 }
 
+test "a tie that would follow an alliance's tie-break is reported too" {
+  tab = open_count(5, [("Nord", 300, 0), ("Süd", 300, 0), ("Ost", 600, none)])
+  expect says(tab, "Tie: 1 seat awaits a tie-break.")
+  sentences = [
+    "Alliance A and Ost tie for 1 seat, since 600 ÷ 3 = 600 ÷ 3.",
+    "If Alliance A wins its tie-break, Nord and Süd tie for 1 seat, since 300 ÷ 2 = 300 ÷ 2.",
+    "This page doesn’t break ties. Your election law says how, often by drawing lots.",
+  ]
+  expect tab.texts(css(".verdict p")) == [sentences.join(" ")]
+}
+
 test "a list that stands unopposed has no contest" {
   expect says(open_count(3, [("Ost", 300, none)]), "Only one list is standing.")
 }
