@@ -57,6 +57,8 @@ pub spec fn is_split_of(split: Split, method: Method, seats: Seats, bloc: Bloc) 
 
 pub fn Count.new(take election: Election) -> Count {
   claim result.election == election
+  claim never panics
+  claim terminates
 
   among = Split(election.method, election.seats, election.blocs.map(total))
   var within = List<Split>()
@@ -104,12 +106,18 @@ pub fn Count.is_tied(self, at: Position) -> Bool {
 }
 
 pub fn Count.awarded(self) -> Int {
+  claim result == @within.sum(inner => inner.shares.sum(share => share.seats))
+  claim never panics
+  claim terminates
+
   @within.sum(inner => inner.shares.sum(share => Int(share.seats)))
 }
 
 // The seats that await a tie-break, whether it's among the blocs or within one.
 pub fn Count.open(self) -> Int {
   claim @awarded() + result == @election.seats
+  claim never panics
+  claim terminates
 
   @among.open + @within.sum(inner => Int(inner.open))
 }

@@ -38,6 +38,9 @@ pub fn votes_to_gain(count: Count, at: Position) -> Int? {
     }
   }
 
+  claim never panics
+  claim terminates
+
   needed = fewest_votes_for(count, at, count.seats(at) + 1)
   if needed > max_votes { none } else { needed - count.election.votes(at) }
 }
@@ -54,6 +57,9 @@ pub fn votes_to_lose(count: Count, at: Position) -> Int? {
         == (result is some(margin) and other.election.votes(at) <= votes - margin)
     }
   }
+
+  claim never panics
+  claim terminates
 
   needed = fewest_votes_for(count, at, count.seats(at))
   if needed == 0 { none } else { count.election.votes(at) - needed + 1 }

@@ -24,6 +24,8 @@ pub fn seats_won(count: Count, round: Round, contender: Size) -> List<Seat> {
 
 pub fn seats(count: Count) -> List<Seat> {
   claim result.size == count.election.seats
+  claim never panics
+  claim terminates
 
   var all = List<Seat>()
   for bloc, inner in count.within {

@@ -1,5 +1,5 @@
 // One round of allocation: seats go to the highest quotients, until they run out or a tie decides.
-import ./quotient { Method, Quotient, Seats, Total }
+import ./quotient { Method, Quotient, Seats, Total, max_seats }
 
 part proofs/split
 
@@ -35,6 +35,8 @@ pub spec fn is_cut_at(method: Method, share: Share, bar: Quotient) -> Bool {
 pub fn Split.new(method: Method, seats: Seats, votes: [Total]) -> Split {
   claim result.method == method and result.seats == seats and result.shares.size == votes.size
   claim every i in 0..votes.size { result.shares[i].votes == votes[i] }
+  claim never panics
+  claim terminates
 
   var shares = votes.map(own => Share { votes: own, seats: 0 })
   var open = seats
@@ -96,9 +98,14 @@ fn highest_next(method: Method, shares: [Share]) -> Quotient {
 
 fn award(method: Method, shares: [Share], bar: Quotient) -> List<Share> {
   proved require bar.votes > 0 and every share in shares { is_cut_at(method, share, bar) }
+  proved require shares.sum(share => share.seats)
+      + shares.count(share => share.next(method).ties(bar))
+    <= max_seats
   claim every share in result { is_cut_below(method, share, bar) }
   claim result.sum(share => share.seats)
     == shares.sum(share => share.seats) + shares.count(share => share.next(method).ties(bar))
+  claim never panics
+  claim terminates
 
   shares.map(share => {
     if share.next(method).ties(bar) { Share { ..share, seats: share.seats + 1 } } else { share }
