@@ -46,6 +46,24 @@ pub fn Quotient.ties(self, other: Quotient) -> Bool {
   @votes * other.divisor == other.votes * @divisor
 }
 
+// The other claims are stated in quotients, so these two say what a quotient and its order are.
+pub proof fn divisors_are_the_methods(votes: Total, seat: Seats) {
+  require seat >= 1
+
+  spec plain = Method.hagenbach_bischoff.quotient(votes, seat - 1)
+  spec odd = Method.sainte_lague.quotient(votes, seat - 1)
+  spec modified = Method.modified_sainte_lague.quotient(votes, seat - 1)
+  claim plain.votes == votes and plain.divisor == 10 * seat
+  claim odd.votes == votes and odd.divisor == 10 * (2 * seat - 1)
+  claim modified == if seat == 1 { Quotient { votes, divisor: 14 } } else { odd }
+}
+
+pub proof fn comparison_is_exact(a: Quotient, b: Quotient) {
+  // At this scale, neither division leaves a remainder.
+  spec scale = a.divisor * b.divisor
+  claim a.beats(b) == (a.votes * scale / a.divisor > b.votes * scale / b.divisor)
+}
+
 // If a is at least b, and b is at least c, then a is at least c. It's more if either step is.
 pub proof fn order_is_transitive(a: Quotient, b: Quotient, c: Quotient) {
   require not b.beats(a) and not c.beats(b)
