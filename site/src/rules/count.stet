@@ -1,4 +1,5 @@
 // The whole count: seats go first to alliances, and then to the lists within each.
+import ./outcomes { can_end_with, outcomes_of_list }
 import ./quotient { Method, Seats, Total, Votes, max_lists }
 import ./split { Split }
 
@@ -18,6 +19,10 @@ pub fn Election.votes(self, at: Position) -> Votes {
   require @has(at)
 
   @blocs[at.bloc][at.member]
+}
+
+pub spec fn Election.has_votes(self) -> Bool {
+  any bloc in @blocs { total(bloc) > 0 }
 }
 
 pub fn Election.positions(self) -> List<Position> {
@@ -100,6 +105,15 @@ pub fn Count.seats(self, at: Position) -> Seats {
 // or its bloc's tie for a seat that this list is next in line for.
 pub fn Count.is_tied(self, at: Position) -> Bool {
   require @election.has(at)
+
+  // "2 or 3" means that tie-breaks can give just those seats, and "2" that they all give 2.
+  claim if @election.has_votes() {
+    every own: Int {
+      can_end_with(@election, at, own) == (own == @seats(at) or (result and own == @seats(at) + 1))
+    }
+  } by {
+    outcomes_of_list(self, at)
+  }
 
   inner = @within[at.bloc]
   inner.is_next_in_line(at.member) and (inner.open > 0 or @among.is_tied(at.bloc))
