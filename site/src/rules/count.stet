@@ -26,9 +26,28 @@ pub spec fn Election.has_votes(self) -> Bool {
 }
 
 pub fn Election.positions(self) -> List<Position> {
+  claim every at: Position {
+    result.count_of(at) == if @has(at) { 1 } else { 0 }
+  }
+
   var all = List<Position>()
   for bloc, members in @blocs {
-    for member in 0..members.size { all.push(Position { bloc, member }) }
+    invariant every at: Position {
+      all.count_of(at) == if @has(at) and at.bloc < bloc { 1 } else { 0 }
+    }
+
+    for member in 0..members.size {
+      invariant every at: Position {
+        all.count_of(at)
+          == if @has(at) and (at.bloc < bloc or (at.bloc == bloc and at.member < member)) {
+            1
+          } else {
+            0
+          }
+      }
+
+      all.push(Position { bloc, member })
+    }
   }
 
   all
@@ -77,7 +96,16 @@ pub fn Count.new(take election: Election) -> Count {
 // Seats are shared once among the blocs, and once within each.
 pub type Round = among | within(bloc: Size)
 
+pub fn Count.has(self, round: Round) -> Bool {
+  match round {
+    :among => true
+    :within(bloc) => bloc < @within.size
+  }
+}
+
 pub fn Count.split(self, round: Round) -> read Split {
+  require @has(round)
+
   match round {
     :among => @among
     :within(bloc) => @within[bloc]

@@ -4,6 +4,9 @@ import ./quotient { Quotient, Tenths }
 
 // A point or a comma is refused, since it could mark either thousands or decimals.
 pub fn read_whole(text: Str) -> Int? {
+  claim never panics
+  claim terminates
+
   plain = unicode.trim(text).replace("’", "'").replace("‘", "'")
   read_plain(plain.replace("\u{a0}", " ").replace("\u{202f}", " "))
 }

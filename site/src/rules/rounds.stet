@@ -12,6 +12,9 @@ pub fn alliances(tally: Tally) -> List<Size> {
 }
 
 pub fn all(tally: Tally) -> List<Round> {
+  claim result.has(:among) and every round in result { tally.count.has(round) }
+  claim every bloc, members in tally.blocs { result.has(:within(bloc)) == (members.size > 1) }
+
   var rounds: List<Round> = [:among]
   for bloc in alliances(tally) { rounds.push(:within(bloc)) }
   rounds
@@ -35,6 +38,24 @@ pub fn bloc_name(tally: Tally, bloc: Size) -> Text {
 }
 
 pub fn contender(tally: Tally, round: Round, at: Size) -> Contender {
+  require tally.count.has(round) and at < tally.count.split(round).shares.size
+
+  // The name is that of the list, or of the alliance, whose votes compete at this place.
+  spec lists = if round is :within(bloc) {
+    tally.blocs[bloc][at..at + 1]
+  } else {
+    tally.blocs[at][..]
+  }
+
+  claim lists.sum(party => party.votes) == tally.count.split(round).shares[at].votes
+  claim every party in lists {
+    if lists.size == 1 {
+      result.name == party.name
+    } else {
+      party.alliance is some(joined) and result.name == alliance_name(joined)
+    }
+  }
+
   match round {
     :among => Contender { name: bloc_name(tally, at), colors: tally.blocs[at].map(it => it.color) }
     :within(bloc) => {

@@ -48,6 +48,8 @@ pub fn Sheet.add_list(edit self) {
 }
 
 pub fn Sheet.name_of(self, row: Size) -> Text {
+  require row < @entries.size
+
   name = unicode.trim(@entries[row].name)
   if name.is_empty() { "List {row + 1}" } else { name }
 }
