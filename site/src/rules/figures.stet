@@ -88,6 +88,8 @@ pub fn places_to_tell_apart(ranked: [Quotient]) -> Int {
 
 // Joins names as a sentence does, as in "SP, FDP and SVP".
 pub fn listed(names: [Text]) -> Text {
+  claim every name in names { result.contains(name) }
+
   if names.size < 2 { return names.join("") }
   "{names[..names.size - 1].join(", ")} and {names[names.size - 1]}"
 }

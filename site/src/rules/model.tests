@@ -33,6 +33,19 @@ pub fn seat_range(election: Election, at: Position) -> (Int, Int) {
   (fewest, most)
 }
 
+// The contenders of one round whose seats depend on how its ties are broken.
+pub fn undecided(method: Method, seats: Int, votes: [Int]) -> List<Size> {
+  var found = List<Size>()
+  all = outcomes(method, seats, votes)
+  for at in 0..votes.size {
+    var seen = Set<Int>()
+    for won in all { seen.add(won[at]) }
+    if seen.size > 1 { found.push(at) }
+  }
+
+  found
+}
+
 fn outcomes(method: Method, seats: Int, votes: [Int]) -> Set<List<Int>> {
   if seats == 0 { return Set.of([List.filled(votes.size, 0)]) }
   var found = Set<List<Int>>()

@@ -30,6 +30,20 @@ pub spec fn can_win(method: Method, seats: Int, votes: [Total], at: Size, own: I
     and any it: Allocation { is_fair(method, seats, votes, it.won) and it.won[at] == own }
 }
 
+// If the round had this many seats to share, the contender's would depend on a tie-break.
+pub spec fn is_undecided(split: Split, seats: Int, at: Size) -> Bool {
+  opaque
+
+  votes = split.shares.map(share => share.votes)
+  any one: Int {
+    any other: Int {
+      one != other
+        and can_win(split.method, seats, votes, at, one)
+        and can_win(split.method, seats, votes, at, other)
+    }
+  }
+}
+
 // Some way of breaking the ties of both rounds leaves the list with `own` seats.
 pub spec fn can_end_with(election: Election, at: Position, own: Int) -> Bool {
   require election.has(at)

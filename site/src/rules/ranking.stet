@@ -1,5 +1,6 @@
 // A round's quotients, from the highest down.
 import ./count { Count, Round }
+import ./outcomes { against_bar }
 import ./quotient { Quotient, Seats, max_seats }
 import ./ties
 
@@ -7,6 +8,18 @@ pub type Fate = won | tied | missed
 
 // What became of the quotient that a contender has when it holds this many seats.
 pub fn fate(count: Count, round: Round, contender: Size, held: Seats) -> Fate {
+  require count.has(round) and contender < count.split(round).shares.size
+  spec split = count.split(round)
+  spec own = split.method.quotient(split.shares[contender].votes, held)
+  claim (result == :won) == own.beats(split.bar)
+  claim if count.election.has_votes() {
+    (result == :tied)
+      == (held == split.shares[contender].seats
+        and (ties.is_drawn(count, round, false, contender)
+          or ties.is_drawn(count, round, true, contender)))
+  }
+
+  proof against_bar(split.method, split.shares[contender], split.bar, held)
   seats = count.split(round).shares[contender].seats
   if held < seats { return :won }
   if held == seats and ties.involve(count, round, contender) { :tied } else { :missed }

@@ -1,5 +1,9 @@
 import ./count { Bloc, Election }
-import ./quotient { Seats }
+import ./model { undecided }
+import ./quotient { Method, Seats }
+import ./ranking
+import ./working { Step }
+import ./worksheet
 
 fn ties_of(seats: Seats, take blocs: List<Bloc>) -> List<Tie> {
   all(Count(Election { method: :hagenbach_bischoff, seats, blocs }))
@@ -24,4 +28,44 @@ test "another seat ends a tie between two allies, but not one among three" {
   three = Tie { ..pair, contenders: [0, 2, 3] }
   expect ties_of(3, [[190, 30, 190, 190], [600]])
     == [between_blocs, three, Tie { ..three, seats: 2, is_follow_up: true }]
+}
+
+test "in every tiny election, the ties and each table's marks are the plain count's" {
+  method = each(Method.hagenbach_bischoff, Method.sainte_lague, Method.modified_sainte_lague)
+  seats = each(1..6)
+  for code in 1..4 * 4 * 4 * 7 {
+    blocs: List<Bloc> = [[code / 64], [code % 4, code / 4 % 4, code / 16 % 4]]
+    count = Count(Election { method, seats, blocs })
+    among = undecided(method, seats, blocs.map(bloc => bloc.sum(votes => Int(votes))))
+    (shared, allies) = (count.within[1].seats, blocs[1].map(votes => Int(votes)))
+    within = undecided(method, shared, allies)
+    follow_up: List<Size> = if among.has(1) { undecided(method, shared + 1, allies) } else { [] }
+
+    expect all(count).map(tie => tie.contenders)
+      == [among, within, follow_up].filter(it => not it.is_empty())
+    check_marks(count, :among, among)
+    check_marks(count, :within(1), if within.is_empty() { follow_up } else { within })
+  }
+}
+
+fn check_marks(count: Count, round: Round, tied: [Size]) {
+  expect ranking.ranked(count, round).filter(it => it.fate == :tied).map(it => it.contender) == tied
+  expect marked(working.quotient_table(count, round, working.deciding_divisors(count, round)))
+    == tied
+  if count.election.method == :hagenbach_bischoff {
+    expect marked(worksheet.steps(count.split(round), may_gain_seat: count.may_gain_seat(round)))
+      == tied
+  }
+}
+
+// The column of each cell that's marked as tied.
+fn marked(steps: [Step]) -> List<Size> {
+  var columns = List<Size>()
+  for step in steps {
+    for at, cell in step.cells {
+      if cell is :quotient(_, :tied) { columns.push(at) }
+    }
+  }
+
+  columns.sorted()
 }

@@ -16,9 +16,27 @@ pub fn small_error(tally: Tally) -> Int {
   max(tally.total_votes() / 1000, 3 * misplaced_ballot)
 }
 
+// The sentence lists the tie's contenders by name, and then the seats that they tie for.
+pub spec fn reports(sentence: Str, tally: Tally, tie: Tie) -> Bool {
+  ties.is_exact(tally.count, tie) and any names: List<Text> {
+    names.size == tie.contenders.size
+      and (every i, at in tie.contenders {
+        names[i] == rounds.contender(tally, tie.round, at).name
+      })
+      and sentence.contains("{listed(names)} tie for {counted(tie.seats, "seat")}")
+  }
+}
+
+// There's a sentence for each tie, and then only the advice.
+pub spec fn reports_each_tie(details: [Text], tally: Tally) -> Bool {
+  all = ties.all(tally.count)
+  details.size == all.size + 1 and every i, tie in all { reports(details[i], tally, tie) }
+}
+
 pub fn Verdict.new(tally: Tally) -> Verdict {
   // A result is never called close or clear while a seat awaits a tie-break.
   claim (result.firmness == :tied) == (tally.count.open() > 0)
+  claim if result.firmness == :tied { reports_each_tie(result.details, tally) }
 
   if tally.count.open() > 0 { return tied(tally) }
   contest = closest_contest(tally.count)
@@ -56,6 +74,8 @@ fn describe_contest(tally: Tally, contest: Contest) -> Text {
 }
 
 fn tied(tally: Tally) -> Verdict {
+  claim reports_each_tie(result.details, tally)
+
   open = tally.count.open()
   var details = ties.all(tally.count).map(tie => describe_tie(tally, tie))
   details.push("This page doesn’t break ties. Your election law says how, often by drawing lots.")
@@ -64,14 +84,20 @@ fn tied(tally: Tally) -> Verdict {
 }
 
 fn describe_tie(tally: Tally, tie: Tie) -> Text {
+  proved require ties.is_exact(tally.count, tie)
+  claim reports(result, tally, tie)
+  claim never panics
+  claim terminates
+
   split = tally.count.split(tie.round)
-  names = listed(tie.contenders.map(at => rounds.contender(tally, tie.round, at).name))
+  names = tie.contenders.map(at => rounds.contender(tally, tie.round, at).name)
   divisions = tie.contenders.map(at => figures.division(split.shares[at].next(split.method)))
-  stake = "for {counted(tie.seats, "seat")}, since {divisions.join(" = ")}"
-  match tie.round {
-    :among => "{names} tie {stake}."
-    :within(bloc) if tie.is_follow_up =>
-      "If {rounds.bloc_name(tally, bloc)} wins its tie-break, {names} tie {stake}."
-    :within(bloc) => "Within {rounds.bloc_name(tally, bloc)}, {names} tie {stake}."
+  opening = match tie.round {
+    :among => ""
+    :within(bloc) if tie.is_follow_up => "If {rounds.bloc_name(tally, bloc)} wins its tie-break, "
+    :within(bloc) => "Within {rounds.bloc_name(tally, bloc)}, "
   }
+
+  stake = "{listed(names)} tie for {counted(tie.seats, "seat")}"
+  "{opening}{stake}, since {divisions.join(" = ")}."
 }

@@ -55,6 +55,24 @@ proof fn both_rounds(election: Election, at: Position, shared: Int, own: Int) {
   claim can_end_with(election, at, own)
 }
 
+pub proof fn who_is_undecided(split: Split, seats: Int) {
+  spec spare = seats - split.seats + split.open
+
+  require seats <= max_seats
+  require spare == 0 or (split.bar.votes > 0 and 0 < spare <= split.leaders())
+
+  claim every at in 0..split.shares.size {
+    is_undecided(split, seats, at) == (split.is_next_in_line(at) and 0 < spare < split.leaders())
+  } by {
+    votes = split.shares.map(share => share.votes)
+    outcomes_of_round(split, votes, seats, at)
+    if split.is_next_in_line(at) and 0 < spare < split.leaders() {
+      prove can_win(split.method, seats, votes, at, split.shares[at].seats)
+      prove can_win(split.method, seats, votes, at, split.shares[at].seats + 1)
+    }
+  }
+}
+
 pub proof fn bloc_has_room(count: Count, bloc: Size) {
   require bloc < count.within.size
   claim count.within[bloc].seats + count.among.open <= count.election.seats
