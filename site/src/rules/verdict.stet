@@ -1,5 +1,5 @@
 // Says in words how firm the result is.
-import ./closest { Contest, closest_contest }
+import ./closest { Contest, closest_contest, is_contest }
 import ./figures { counted, listed }
 import ./rounds
 import ./tally { Tally }
@@ -63,6 +63,8 @@ pub fn Verdict.new(tally: Tally) -> Verdict {
 }
 
 fn describe_contest(tally: Tally, contest: Contest) -> Text {
+  proved require is_contest(tally.count, contest)
+
   holder = rounds.contender(tally, contest.round, contest.holder).name
   rival = rounds.contender(tally, contest.round, contest.rival).name
   amount = figures.whole(contest.votes)

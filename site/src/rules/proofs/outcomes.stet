@@ -156,7 +156,7 @@ spec fn is_nowhere_above(low: [Int], high: [Int]) -> Bool {
   low.size == high.size and every i in 0..low.size { low[i] <= high[i] }
 }
 
-proof fn gap_of_sums(low: [Int], high: [Int], at: Size) {
+pub proof fn gap_of_sums(low: [Int], high: [Int], at: Size) {
   require is_nowhere_above(low, high) and at < low.size
   claim high[at] - low[at] <= high.sum() - low.sum()
 }
