@@ -43,7 +43,7 @@ pub fn closest_contest(count: Count) -> Contest? {
 // A vote moves the quotient with the smaller divisor furthest. So the error is in extra votes for
 // the rival if that's the rival's quotient, and otherwise in fewer votes for the holder.
 pub fn Contest.is_rivals_gain(self, count: Count) -> Bool {
-  proved require is_contest(count, self)
+  require count.has(@round) and max(@holder, @rival) < count.split(@round).shares.size
 
   split = count.split(@round)
   split.shares[@rival].seats < split.shares[@holder].seats

@@ -105,6 +105,7 @@ pub fn Count.has(self, round: Round) -> Bool {
 
 pub fn Count.split(self, round: Round) -> read Split {
   require @has(round)
+  claim result == if round is :within(bloc) { @within[bloc] } else { @among }
 
   match round {
     :among => @among

@@ -1,6 +1,6 @@
 // Turns a sheet into a count, and keeps the names and colors that go with its numbers.
 import unicode
-import ./count { Bloc, Count, Election, Position }
+import ./count { Bloc, Count, Election, Position, total }
 import ./figures
 import ./outcomes { can_end_with }
 import ./quotient { Seats, Votes, max_lists, max_seats, max_votes }
@@ -179,7 +179,12 @@ pub fn Tally.seats_text(self, at: Position) -> Text {
   if @count.is_tied(at) { "{seats} or {seats + 1}" } else { "{seats}" }
 }
 
-pub fn Tally.total_votes(self) -> Int { @count.among.total_votes() }
+pub fn Tally.total_votes(self) -> Int {
+  claim result == @count.election.blocs.sum(bloc => total(bloc)) and result > 0
+  claim never panics
+
+  @count.among.total_votes()
+}
 
 pub fn Obstacle.advice(self) -> Text {
   match self {

@@ -1,5 +1,6 @@
 // Says in words how firm the result is.
-import ./closest { Contest, closest_contest, is_contest }
+import ./closest { Contest, closest_contest, is_contest, withstands }
+import ./count { Election, total }
 import ./figures { counted, listed }
 import ./rounds
 import ./tally { Tally }
@@ -11,7 +12,14 @@ pub data Verdict { firmness: Firmness, headline: Text, details: List<Text> }
 
 // An error is small if it's within 0.1% of the votes, or if three ballots on the wrong pile could
 // cause it. A ballot has a vote for each seat, which one list would then lose and another gain.
+pub spec fn is_small(election: Election, error: Int) -> Bool {
+  1000 * error <= election.blocs.sum(bloc => total(bloc)) or error <= 3 * 2 * election.seats
+}
+
+// The largest error that's small.
 pub fn small_error(tally: Tally) -> Int {
+  claim every error: Int { is_small(tally.count.election, error) == (error <= result) }
+
   misplaced_ballot = 2 * tally.count.election.seats
   max(tally.total_votes() / 1000, 3 * misplaced_ballot)
 }
@@ -23,14 +31,41 @@ pub spec fn reports(sentence: Str, tally: Tally, tie: Tie) -> Bool {
       and (every i, at in tie.contenders {
         names[i] == rounds.contender(tally, tie.round, at).name
       })
+      and listed(names) returns _
+      and counted(tie.seats, "seat") returns _
       and sentence.contains("{listed(names)} tie for {counted(tie.seats, "seat")}")
   }
 }
 
 // There's a sentence for each tie, and then only the advice.
 pub spec fn reports_each_tie(details: [Text], tally: Tally) -> Bool {
+  if not (ties.all(tally.count) returns _) { return false }
   all = ties.all(tally.count)
   details.size == all.size + 1 and every i, tie in all { reports(details[i], tally, tie) }
+}
+
+// The words agree with the firmness, and give the contest's error and its two sides.
+pub spec fn tells_of(verdict: Verdict, tally: Tally, contest: Contest) -> Bool {
+  require is_contest(tally.count, contest)
+
+  verdict.headline.starts_with(if verdict.firmness == :close { "Close" } else { "Clear" })
+    and (if counted(contest.votes, "vote") returns error {
+      verdict.headline.contains("an error of {error}")
+    })
+    and verdict.details.size > 0
+    and names_both_sides(verdict.details[0], tally, contest)
+}
+
+pub spec fn names_both_sides(sentence: Str, tally: Tally, contest: Contest) -> Bool {
+  require is_contest(tally.count, contest)
+
+  holder = rounds.contender(tally, contest.round, contest.holder).name
+  rival = rounds.contender(tally, contest.round, contest.rival).name
+  if contest.is_rivals_gain(tally.count) {
+    sentence.ends_with(" more, {rival} would catch up with {holder} for a seat.")
+  } else {
+    sentence.ends_with(" fewer, {holder} would be caught by {rival} for a seat.")
+  }
 }
 
 pub fn Verdict.new(tally: Tally) -> Verdict {
@@ -38,9 +73,39 @@ pub fn Verdict.new(tally: Tally) -> Verdict {
   claim (result.firmness == :tied) == (tally.count.open() > 0)
   claim if result.firmness == :tied { reports_each_tie(result.details, tally) }
 
+  // It's close just if the smallest error that changes the result is small.
+  spec is_unopposed = tally.blocs.size == 1 and tally.blocs[0].size == 1
+  claim if result.firmness != :tied {
+    match closest_contest(tally.count) {
+      some(contest) => (result.firmness == :close) == is_small(tally.count.election, contest.votes)
+      none => result.firmness == :clear and is_unopposed
+    }
+  }
+
+  // Nobody is told that a result is clear when a small error could cost a list a seat.
+  claim if result.firmness == :clear and not is_unopposed {
+    every error: Int {
+      if is_small(tally.count.election, error) { withstands(tally.count, error) }
+    }
+  }
+
+  claim if result.firmness != :tied and closest_contest(tally.count) is some(contest) {
+    tells_of(result, tally, contest)
+  }
+
+  claim never panics
+  claim terminates
+
   if tally.count.open() > 0 { return tied(tally) }
   contest = closest_contest(tally.count)
     else return Verdict { firmness: :clear, headline: "Only one list is standing.", details: [] }
+
+  contested(tally, contest)
+}
+
+fn contested(tally: Tally, contest: Contest) -> Verdict {
+  proved require is_contest(tally.count, contest)
+  claim tells_of(result, tally, contest)
 
   error = counted(contest.votes, "vote")
   details: List<Text> = [
@@ -64,6 +129,7 @@ pub fn Verdict.new(tally: Tally) -> Verdict {
 
 fn describe_contest(tally: Tally, contest: Contest) -> Text {
   proved require is_contest(tally.count, contest)
+  claim names_both_sides(result, tally, contest)
 
   holder = rounds.contender(tally, contest.round, contest.holder).name
   rival = rounds.contender(tally, contest.round, contest.rival).name
