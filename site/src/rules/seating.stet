@@ -24,12 +24,22 @@ pub fn seats_won(count: Count, round: Round, contender: Size) -> List<Seat> {
 
 pub fn seats(count: Count) -> List<Seat> {
   claim result.size == count.election.seats
+
+  // Each list is drawn with just the seats that it's sure of.
+  claim every at: Position {
+    result.count_of(:held(at)) == if count.election.has(at) { count.seats(at) } else { 0 }
+  }
+
   claim never panics
   claim terminates
 
   var all = List<Seat>()
   for bloc, inner in count.within {
     invariant all.size == count.among.shares[..bloc].sum(share => share.seats)
+    invariant every at: Position {
+      all.count_of(:held(at))
+        == if count.election.has(at) and at.bloc < bloc { count.seats(at) } else { 0 }
+    }
 
     all.append(seats_of_bloc(bloc, inner))
   }
@@ -40,10 +50,22 @@ pub fn seats(count: Count) -> List<Seat> {
 
 fn seats_of_bloc(bloc: Size, inner: Split) -> List<Seat> {
   claim result.size == inner.seats
+  claim every at: Position {
+    result.count_of(:held(at))
+      == if at.bloc == bloc and at.member < inner.shares.size {
+        inner.shares[at.member].seats
+      } else {
+        0
+      }
+  }
 
   var all = List<Seat>()
   for member, share in inner.shares {
     invariant all.size == inner.shares[..member].sum(it => it.seats)
+    invariant every at: Position {
+      all.count_of(:held(at))
+        == if at.bloc == bloc and at.member < member { inner.shares[at.member].seats } else { 0 }
+    }
 
     all.grow_by(share.seats, :held(Position { bloc, member }))
   }
