@@ -1,4 +1,3 @@
-import ./count { Count }
 import ./model { SmallElection }
 
 test "the winners come first, then those that tie, and then the rest" (small: SmallElection) {
@@ -10,4 +9,35 @@ test "the winners come first, then those that tie, and then the rest" (small: Sm
   expect fates.count(it => it == :won) + split.open == small.seats
   tied = fates.count(it => it == :tied)
   expect if split.open == 0 { tied == 0 } else { tied > split.open }
+}
+
+test "each round's ranking is in order, and leaves out nothing above its last line" (
+  small: SmallElection,
+) {
+  count = Count(small.election())
+  check_ranking(count, :among)
+  for bloc in 0..count.within.size { check_ranking(count, :within(bloc)) }
+}
+
+fn check_ranking(count: Count, round: Round) {
+  split = count.split(round)
+  var all = List<Quotient>()
+  for share in split.shares {
+    if share.votes > 0 {
+      all.append(List.filled_by(12, held => split.method.quotient(share.votes, held)))
+    }
+  }
+
+  lines = ranked(count, round)
+  last = lines.last() else {
+    expect all.is_empty()
+    return
+  }
+
+  expect lines.size == all.count(other => not last.quotient.beats(other))
+  expect lines == lines.sorted_by(line => line.rank)
+  for line in lines {
+    expect line.rank == 1 + all.count(other => other.beats(line.quotient))
+    expect line.quotient.votes == split.shares[line.contender].votes
+  }
 }

@@ -81,3 +81,15 @@ test "a seat that's won by a ten-thousandth doesn't look like a tie" {
   expect rows(tab, ".round")[100..102]
     == ["÷ 100 | 999.99000 | ✓ 1’009.99000", "÷ 101 | 990.08910 | ✓ 999.99009"]
 }
+
+test "the last seat is exact between alliances with billions of votes" {
+  tab = open_count(200, [
+    ("Nord", 999_999_999, 0), ("Süd", 970_000_100, 0), ("Ost", 999_999_999, 1),
+    ("West", 989_700_101, 1),
+  ])
+  expect rows(tab, ".ranking")[14..16] == [
+    "200 | Alliance B | 1’989’700’100 ÷ 101 | 19’700’000.99009 | won",
+    "201 | Alliance A | 1’970’000’099 ÷ 100 | 19’700’000.99000 | –",
+  ]
+  expect tab.has_text(css(".verdict"), "With 1 more, Alliance A would catch up with Alliance B")
+}
