@@ -1,4 +1,4 @@
-import test_tabs { open_tab }
+import test_tabs { css, open_tab }
 import ./steps { example_seats, legend, open_count }
 
 with test_tabs
@@ -17,6 +17,17 @@ test "a link opens the same count in another browser, and only once" {
   tab.type("Votes for list 3", "200")
   tab.reload()
   expect legend(tab) == "Ost 2, Nord 0, Süd & Co 1" and not tab.is_visible("Keep mine")
+}
+
+test "a link carries the title and the method too" {
+  tab = open_count(3, [("Ost", 600, none), ("Nord", 190, none)])
+  tab.type("Election", "Our commune")
+  tab.type("Method", "Sainte-Laguë")
+  tab.click("Copy link")
+  link = tab.copied() else panic("nothing was copied")
+  other = open_tab("/#{link.cut('#').1 else ""}", browser: "phone")
+  expect other.value("Election") == "Our commune" and legend(other) == "Ost 2, Nord 1"
+  expect other.texts(css(".totals")) == ["3 seats · 790 votes · Sainte-Laguë"]
 }
 
 test "a link doesn't replace one's own figures unasked" {

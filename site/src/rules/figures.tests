@@ -54,3 +54,8 @@ test "close quotients get more decimals, and equal ones don't" {
   equal = [Quotient { votes: 200, divisor: 20 }, Quotient { votes: 100, divisor: 10 }]
   expect places_to_tell_apart(equal) == 2
 }
+
+test "the closest quotients of all need six decimals" {
+  close = [Quotient { votes: 199, divisor: 3990 }, Quotient { votes: 198, divisor: 3970 }]
+  expect close.map(it => decimal(it, places_to_tell_apart(close))) == ["0.498746", "0.498740"]
+}

@@ -1,3 +1,10 @@
+import ./count { Election }
+
+test "an open seat belongs to the round whose tie-break it awaits" {
+  count = Count(Election { method: :hagenbach_bischoff, seats: 3, blocs: [[300], [150, 150]] })
+  expect seats(count) == [:held(Position { bloc: 0, member: 0 }), :open(:within(1)), :open(:among)]
+}
+
 test "a chamber of any size has its seats from left to right, and no two overlap" {
   for size in 1..=200 {
     Plan { places, seat_radius } = plan(size)

@@ -67,5 +67,8 @@ pub fn Sheet.alliance_choices(self) -> List<Alliance> {
 }
 
 pub fn Sheet.dissolve_alliances(edit self) {
+  claim self == Sheet { ..old self, entries: @entries } and @entries.size == old @entries.size
+  claim every row, entry in old @entries { @entries[row] == Entry { ..entry, alliance: none } }
+
   for row in 0..@entries.size { @entries[row].alliance = none }
 }

@@ -22,3 +22,8 @@ test "the worksheet agrees with the ranking at any size" (
   if votes.all(own => own == 0) { return }
   expect agrees(Split(:hagenbach_bischoff, seats, votes))
 }
+
+test "a tie's line names all the seats that it leaves open" {
+  labels = steps(Split(:hagenbach_bischoff, 2, [50, 50, 50])).map(step => step.label)
+  expect labels == ["Votes", "First distribution", "Seats 1–2", "Seats awarded"]
+}

@@ -20,6 +20,13 @@ test "each list's margins are shown, and the close ones are marked" {
   expect rows(tab, ".margins")[0].starts_with("Dorfliste")
 }
 
+test "a margin is marked as close up to the same limit as the verdict" {
+  tab = open_count(2, [("Nord", 60, none), ("Süd", 42, none)])
+  expect tab.texts(css(".margin.is-close")) == ["−12"]
+  tab.type("Votes for list 2", "43")
+  expect tab.count(css(".margin.is-close")) == 0
+}
+
 test "typing in a margin wins the seat, and one vote fewer doesn't" {
   tab = open_tab("/")
   tab.type("Votes for list 1", "{4212 + 850}")

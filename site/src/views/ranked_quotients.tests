@@ -63,6 +63,11 @@ test "a long ranking starts at its last seats" {
   expect rows(tab, ".ranking")[0].starts_with("1 | Alliance A")
 }
 
+test "a long tie is never folded away" {
+  tab = open_count(1, List.filled_by(20, i => ("P{i + 1}", 50, none)))
+  expect tab.count(css(".rank-tied")) == 20
+}
+
 test "pointing at a quotient lights its seats" {
   tab = open_tab("/")
   tab.hover(css(".ranking td", text: "6’087.00"))

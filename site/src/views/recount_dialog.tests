@@ -17,6 +17,12 @@ test "a margin can be tried without changing the count" {
   expect tab.count(css("dialog")) == 0 and legend(tab) == example_seats
 }
 
+test "a trial changes the right list when allies aren't next to each other on the sheet" {
+  tab = open_count(3, [("Nord", 190, 0), ("Ost", 600, none), ("Süd", 110, 0)])
+  tab.click("Try +81 for Süd")
+  expect tab.texts(css("dialog li")) == ["Nord 1 → 0", "Süd 0 → 1"]
+}
+
 test "a trial can take away the only votes" {
   tab = open_count(2, [("Nord", 5, none)])
   tab.click("Try −5 for Nord")

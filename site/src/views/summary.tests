@@ -47,6 +47,16 @@ test "a tie that would follow an alliance's tie-break is reported too" {
   expect tab.texts(css(".verdict p")) == [sentences.join(" ")]
 }
 
+test "four allies can tie for two seats, and their alliance for a third" {
+  tab = open_count(5, [
+    ("Ost", 400, none), ("Nord", 100, 1), ("Süd", 100, 1), ("West", 100, 1), ("Tal", 100, 1),
+  ])
+  expect says(tab, "Tie: 3 seats await a tie-break.")
+  expect says(tab, "Within Alliance B, Nord, Süd, West and Tal tie for 2 seats")
+  expect says(tab, "If Alliance B wins its tie-break, Nord, Süd, West and Tal tie for 3 seats")
+  expect tab.is_visible("2 awarded + 3 awaiting a tie-break = 5 available")
+}
+
 test "a list that stands unopposed has no contest" {
   expect says(open_count(3, [("Ost", 300, none)]), "Only one list is standing.")
 }
