@@ -30,6 +30,9 @@ pub fn Election.positions(self) -> List<Position> {
     result.count_of(at) == if @has(at) { 1 } else { 0 }
   }
 
+  claim never panics
+  claim terminates
+
   var all = List<Position>()
   for bloc, members in @blocs {
     invariant every at: Position {

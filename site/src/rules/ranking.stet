@@ -19,6 +19,9 @@ pub fn fate(count: Count, round: Round, contender: Size, held: Seats) -> Fate {
           or ties.is_drawn(count, round, true, contender)))
   }
 
+  claim never panics
+  claim terminates
+
   proof against_bar(split.method, split.shares[contender], split.bar, held)
   seats = count.split(round).shares[contender].seats
   if held < seats { return :won }

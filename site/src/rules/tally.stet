@@ -174,6 +174,8 @@ pub fn Tally.seats_text(self, at: Position) -> Text {
   spec sure = @count.seats(at)
   claim result
     == if can_end_with(@count.election, at, sure + 1) { "{sure} or {sure + 1}" } else { "{sure}" }
+  claim never panics
+  claim terminates
 
   seats = @count.seats(at)
   if @count.is_tied(at) { "{seats} or {seats + 1}" } else { "{seats}" }
