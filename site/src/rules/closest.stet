@@ -1,7 +1,7 @@
 // The smallest counting error that could change the result. A list's own margins can miss it, since
 // an error in one list's votes may move only its ally's seat.
 import ./count { Bloc, Count, Election, Position, Round, total }
-import ./outcomes { against_bar, gap_of_sums }
+import ./outcomes { against_bar }
 import ./quotient { Method, Quotient, Tenths, max_lists, max_seats, max_votes, order_is_transitive }
 import ./split { Share, Split, is_at_least, is_cut_at, reach, sum_of_reaches }
 
@@ -140,7 +140,6 @@ fn closer_of(known: Contest?, round: Round, split: Split) -> Contest? {
   var closest = known
   for holder, held in split.shares {
     for rival, other in split.shares {
-      invariant if known is some(was) { closest is some(now) and now.votes <= was.votes }
       invariant every i in 0..holder {
         every j in 0..split.shares.size {
           is_covered(split, i, j, closest) and is_ahead(split, round, i, j, closest)

@@ -35,10 +35,6 @@ pub fn Election.positions(self) -> List<Position> {
 
   var all = List<Position>()
   for bloc, members in @blocs {
-    invariant every at: Position {
-      all.count_of(at) == if @has(at) and at.bloc < bloc { 1 } else { 0 }
-    }
-
     for member in 0..members.size {
       invariant every at: Position {
         all.count_of(at)

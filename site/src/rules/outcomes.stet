@@ -2,7 +2,7 @@
 // from the count, so that claims can hold the count to it.
 import ./count { Count, Election, Position, total }
 import ./quotient { Method, Quotient, Total, max_seats, order_is_transitive }
-import ./split { Share, Split, is_at_least, is_cut_at, reach }
+import ./split { Share, Split, is_cut_at, reach }
 
 part proofs/outcomes
 

@@ -1,6 +1,5 @@
 // A round's quotients, from the highest down.
 import ./count { Count, Round }
-import ./outcomes { against_bar }
 import ./quotient { Quotient, Seats, max_seats }
 import ./ties
 
@@ -22,7 +21,6 @@ pub fn fate(count: Count, round: Round, contender: Size, held: Seats) -> Fate {
   claim never panics
   claim terminates
 
-  proof against_bar(split.method, split.shares[contender], split.bar, held)
   seats = count.split(round).shares[contender].seats
   if held < seats { return :won }
   if held == seats and ties.involve(count, round, contender) { :tied } else { :missed }

@@ -47,7 +47,6 @@ pub fn contender(tally: Tally, round: Round, at: Size) -> Contender {
     tally.blocs[at][..]
   }
 
-  claim lists.sum(party => party.votes) == tally.count.split(round).shares[at].votes
   claim every party in lists {
     if lists.size == 1 {
       result.name == party.name

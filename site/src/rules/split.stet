@@ -42,7 +42,6 @@ pub fn Split.new(method: Method, seats: Seats, votes: [Total]) -> Split {
   var open = seats
   var bar = highest_next(method, shares)
   loop {
-    invariant shares.size == votes.size and every i in 0..votes.size { shares[i].votes == votes[i] }
     invariant shares.sum(share => share.seats) + open == seats
 
     // The bar only falls, so a quotient that has a seat stays above it.

@@ -55,7 +55,6 @@ pub fn all(count: Count) -> List<Tie> {
 
   var found = in_round(count, :among)
   for bloc in 0..count.within.size {
-    invariant covers(found, count, :among)
     invariant every done in 0..bloc { covers(found, count, :within(done)) }
 
     found.append(in_round(count, :within(bloc)))

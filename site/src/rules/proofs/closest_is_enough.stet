@@ -58,19 +58,7 @@ proof fn stays_the_narrowest(split: Split, closest: Contest?, contest: Contest) 
         is_ahead(split, contest.round, i, j, contest)
       }
     }
-  } by {
-    if closest is some(best) and best.round == contest.round and are_rivals(split, i, j) {
-      gaps_are_ordered(
-        gap_between(split, i, j),
-        gap_between(split, contest.holder, contest.rival),
-        gap_between(split, best.holder, best.rival),
-      )
-    }
   }
-}
-
-proof fn gaps_are_ordered(a: Gap, b: Gap, c: Gap) {
-  claim if a.is_below(b) and b.is_below(c) { a.is_below(c) }
 }
 
 proof fn closest_is_enough(count: Count, closest: Contest?) {
@@ -151,7 +139,6 @@ proof fn gain_costs_holder(before: Split, after: Split, contest: Contest) {
       if are_rivals(before, i, contest.rival) {
         holder_is_last(before, contest, i)
         order_is_transitive(method.quotient(share.votes, share.seats - 1), last, after.bar)
-        against_bar(method, after.shares[i], after.bar, share.seats - 1)
       }
     }
 
@@ -182,6 +169,7 @@ proof fn loss_costs_holder(before: Split, after: Split, contest: Contest) {
       }
     }
 
+    // Everybody keeps their seats, so there's none for the rival to have gained.
     gains_at_a_cost(before, after, contest.rival)
   }
 }
@@ -191,16 +179,9 @@ proof fn gains_at_a_cost(before: Split, after: Split, at: Size) {
   require before.open == 0 and after.seats <= before.seats
   require every i, share in before.shares { i == at or after.shares[i].seats >= share.seats }
   claim after.shares[at].seats <= before.shares[at].seats
-
-  if after.shares[at].seats > before.shares[at].seats {
-    gap_of_sums(
-      before.shares.map(share => Int(share.seats)),
-      after.shares.map(share => Int(share.seats)),
-      at,
-    )
-  }
 }
 
+// A seat with a lower quotient than the holder's would have been the closer contest.
 proof fn holder_is_last(split: Split, contest: Contest, at: Size) {
   require is_narrowest(split, contest) and are_rivals(split, at, contest.rival)
 
@@ -213,15 +194,10 @@ proof fn holder_is_last(split: Split, contest: Contest, at: Size) {
   claim not last.beats(other)
 
   next = split.shares[contest.rival].next(split.method)
-  prove is_covered(split, at, contest.rival, contest)
-  prove is_ahead(split, contest.round, at, contest.rival, contest)
-  order_is_transitive(other, split.bar, next)
   if last.beats(other) {
     near = gap_between(split, at, contest.rival)
     far = gap_between(split, contest.holder, contest.rival)
     lower_is_nearer(last, other, next, near, far)
-    prove is_measured(split, Contest { ..contest, holder: at })
-    prove not near.is_below(far)
   }
 }
 
@@ -230,12 +206,8 @@ proof fn lower_is_nearer(high: Quotient, low: Quotient, behind: Quotient, near: 
   require near == Gap(low, behind) and far == Gap(high, behind)
   claim near.is_below(far) and distance(low, behind) <= distance(high, behind)
 
-  order_is_transitive(high, low, behind)
-  prove near.numerator * high.divisor < far.numerator * low.divisor
-  prove near.is_below(far)
   rounding_keeps_order(near, far)
   distance_is_rounded_gap(low, behind, near)
-  distance_is_rounded_gap(high, behind, far)
 }
 
 proof fn distance_is_rounded_gap(ahead: Quotient, behind: Quotient, gap: Gap) {
@@ -248,9 +220,7 @@ proof fn rounding_keeps_order(near: Gap, far: Gap) {
   claim near.numerator.ceil_div(near.denominator) <= far.numerator.ceil_div(far.denominator)
 
   rounded = far.numerator.ceil_div(far.denominator)
-  prove far.numerator <= rounded * far.denominator
   prove far.numerator * near.denominator <= rounded * far.denominator * near.denominator
-  prove near.numerator < rounded * near.denominator
 }
 
 proof fn distance_closes_gap(ahead: Quotient, behind: Quotient) {

@@ -76,8 +76,6 @@ pub proof fn who_is_undecided(split: Split, seats: Int) {
 pub proof fn bloc_has_room(count: Count, bloc: Size) {
   require bloc < count.within.size
   claim count.within[bloc].seats + count.among.open <= count.election.seats
-
-  prove count.among.shares[bloc].seats <= count.among.shares.sum(share => share.seats)
 }
 
 // A bloc with no votes has no seat to share, and no chance of one.
@@ -91,12 +89,11 @@ pub proof fn seats_need_votes(count: Count, bloc: Size) {
 
   if inner.bar.votes == 0 {
     prove every votes in count.election.blocs[bloc] { votes == 0 }
-    prove total(count.election.blocs[bloc]) == 0
   }
 }
 
 // The seats beyond those awarded go to any of those who are next in line, one each.
-pub proof fn outcomes_of_round(split: Split, votes: [Total], seats: Int, at: Size) {
+proof fn outcomes_of_round(split: Split, votes: [Total], seats: Int, at: Size) {
   require has_same_votes(split, votes) and at < votes.size and seats <= max_seats
 
   spec spare = seats - split.seats + split.open
@@ -128,16 +125,10 @@ pub proof fn outcomes_of_round(split: Split, votes: [Total], seats: Int, at: Siz
   } by {
     won = filled(low.with_item_at(at, own), high.with_item_at(at, own), seats)
     bounded_is_fair(split, votes, won)
-    witness(split.method, seats, votes, at, Allocation { won })
   }
 }
 
-proof fn witness(method: Method, seats: Int, votes: [Total], at: Size, it: Allocation) {
-  require at < votes.size and is_fair(method, seats, votes, it.won)
-  claim can_win(method, seats, votes, at, it.won[at])
-}
-
-pub spec fn has_same_votes(split: Split, votes: [Total]) -> Bool {
+spec fn has_same_votes(split: Split, votes: [Total]) -> Bool {
   votes.size == split.shares.size and every i, share in split.shares { share.votes == votes[i] }
 }
 
@@ -156,7 +147,7 @@ spec fn is_nowhere_above(low: [Int], high: [Int]) -> Bool {
   low.size == high.size and every i in 0..low.size { low[i] <= high[i] }
 }
 
-pub proof fn gap_of_sums(low: [Int], high: [Int], at: Size) {
+proof fn gap_of_sums(low: [Int], high: [Int], at: Size) {
   require is_nowhere_above(low, high) and at < low.size
   claim high[at] - low[at] <= high.sum() - low.sum()
 }
@@ -170,7 +161,6 @@ proof fn fair_keeps_awards(split: Split, votes: [Total], seats: Int, won: [Int])
   (method, low) = (split.method, floors(split))
   prove every i in 0..won.size { low[i] <= won[i] } by {
     if won[i] < low[i] {
-      against_bar(method, split.shares[i], split.bar, won[i])
       prove every j in 0..won.size { won[j] <= low[j] } by {
         if won[j] > low[j] {
           against_bar(method, split.shares[j], split.bar, won[j] - 1)
@@ -182,6 +172,7 @@ proof fn fair_keeps_awards(split: Split, votes: [Total], seats: Int, won: [Int])
         }
       }
 
+      // So nobody has more, and the seats fall short of their sum.
       gap_of_sums(won, low, i)
     }
   }
@@ -206,6 +197,7 @@ proof fn fair_stays_in_reach(split: Split, votes: [Total], seats: Int, won: [Int
         )
       }
 
+      // So nobody lacks one, and the seats go over their sum.
       gap_of_sums(high, won, i)
     }
   }
@@ -218,7 +210,6 @@ proof fn bounded_is_fair(split: Split, votes: [Total], won: [Int]) {
 
   method = split.method
   prove every own in won { 0 <= own }
-  prove every own in won { own <= max_seats }
   prove every i in 0..won.size {
     every j in 0..won.size {
       won[i] == 0
@@ -228,11 +219,6 @@ proof fn bounded_is_fair(split: Split, votes: [Total], won: [Int]) {
     if won[i] > 0 {
       against_bar(method, split.shares[i], split.bar, won[i] - 1)
       against_bar(method, split.shares[j], split.bar, won[j])
-      order_is_transitive(
-        method.quotient(votes[i], won[i] - 1),
-        split.bar,
-        method.quotient(votes[j], won[j]),
-      )
     }
   }
 }
@@ -245,14 +231,6 @@ pub proof fn against_bar(method: Method, share: Share, bar: Quotient, held: Int)
   claim own.beats(bar) == (held < share.seats)
   claim if held < reach(method, share, bar) { not bar.beats(own) }
   claim if held >= reach(method, share, bar) and bar.votes > 0 { bar.beats(own) }
-
-  if held < share.seats {
-    is_at_least(own, method.quotient(share.votes, share.seats - 1))
-    order_is_transitive(own, method.quotient(share.votes, share.seats - 1), bar)
-  } else {
-    is_at_least(share.next(method), own)
-    order_is_transitive(bar, share.next(method), own)
-  }
 }
 
 // Some numbers between the two bounds that add up to `sum`.

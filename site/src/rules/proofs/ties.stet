@@ -14,7 +14,6 @@ proof fn who_is_drawn(count: Count, round: Round) {
 
   claim split.open == 0 or split.leaders() > split.open
 
-  prove count.among.bar.votes > 0 by { seats_need_votes(count, 0) }
   if round is :within(bloc) {
     seats_need_votes(count, bloc)
     bloc_has_room(count, bloc)
