@@ -1,4 +1,6 @@
-import test_tabs { BrowserTab, open_tab }
+import codec
+import json
+import test_tabs { BrowserTab, css, open_tab }
 
 with test_tabs
 
@@ -16,4 +18,69 @@ test "a correction outlasts a crash of the browser" {
   tab.type("Votes for list 5", "1157")
   crash(tab)
   expect tab.value("Votes for list 5") == "1157"
+}
+
+// Each way in which the sheet can be changed.
+type Edit =
+  | title
+  | seats
+  | method
+  | name
+  | votes
+  | alliance
+  | color
+  | add
+  | remove
+  | undo
+  | redo
+  | new_count
+  | example
+  | link
+
+fn make(tab: BrowserTab, change: Edit) {
+  match change {
+    :title => tab.type("Election", "Our commune")
+    :seats => tab.type("Seats to fill", "9")
+    :method => tab.type("Method", "Sainte-Laguë")
+    :name => tab.type("Name of list 2", "Nord")
+    :votes => tab.type("Votes for list 2", "18x")
+    :alliance => tab.type("Alliance of list 6", "A")
+    :color => {
+      tab.type("Color of list 1", "#0fee99")
+      tab.focus("Election")
+    }
+    :add => tab.click("Add a list")
+    :remove => tab.click("Remove list 2")
+    :undo => tab.click("Undo")
+    :redo => for button in ["Undo", "Redo"] { tab.click(button) }
+    :new_count => for button in ["New count", "Replace"] { tab.click(button) }
+    :example => for button in ["Examples", "A tie in a village", "Replace"] { tab.click(button) }
+    :link => {
+      tab.visit("/#count={codec.base64_url(json.encode(Example.village_tie.sheet()))}")
+      tab.click("Replace")
+    }
+  }
+}
+
+// All that the form holds, whether or not it can be counted.
+fn form(tab: BrowserTab) -> List<Text> {
+  var labels: List<Text> = ["Election", "Seats to fill", "Method"]
+  for number in 1..=tab.count(css(".entry .votes")) {
+    for field in ["Color of", "Name of", "Votes for", "Alliance of"] {
+      labels.push("{field} list {number}")
+    }
+  }
+
+  labels.map(label => tab.value(label))
+}
+
+test "every kind of change outlasts a crash" {
+  change = each(Edit.all)
+  tab = open_tab("/")
+  tab.type("Votes for list 1", "4000")
+  tab.type("Votes for list 3", "1000")
+  make(tab, change)
+  entered = form(tab)
+  crash(tab)
+  expect form(tab) == entered
 }
