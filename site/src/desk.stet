@@ -11,8 +11,11 @@ var history = undo.History<Sheet>.new(max_steps: 200)
 // The field that the latest change was typed in. A run of keys in one field is one step to undo.
 var typing_in: Text? = none
 
-// Undo mustn't erase what another tab has entered.
-live saved = storage.slot("sheet", Example.close_count.sheet(), on.outside_change: forget_history())
+// Earlier versions of the page saved here. It's only read, and stands in until the next change.
+live older = storage.slot("sheet", Example.close_count.sheet())
+
+// Only `:unsent` outlasts a crash of the browser. Undo mustn't erase what another tab has entered.
+live saved = storage.slot("sheet", @older.value, area: :unsent, on.outside_change: forget_history())
 
 pub live current = @saved.value
 pub live reading = read_sheet(@current)

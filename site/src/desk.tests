@@ -84,3 +84,13 @@ test "every kind of change outlasts a crash" {
   crash(tab)
   expect form(tab) == entered
 }
+
+test "a sheet that an earlier version saved is opened, and can be changed" {
+  tab = open_tab("/")
+  tab.store(:local, "sheet", json.encode(Example.village_tie.sheet()))
+  tab.reload()
+  expect tab.value("Name of list 1") == "Forum"
+  tab.type("Votes for list 1", "700")
+  tab.reload()
+  expect tab.value("Name of list 1") == "Forum" and tab.value("Votes for list 1") == "700"
+}

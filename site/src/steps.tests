@@ -13,7 +13,7 @@ pub fn open_count(seats: Int, lists: [(Text, Int, Alliance?)]) -> BrowserTab {
   })
 
   tab = open_tab("/")
-  tab.store(:local, "sheet", json.encode(Sheet { seats: "{seats}", entries }))
+  tab.store(:unsent, "sheet", json.encode(Sheet { seats: "{seats}", entries }))
   tab.reload()
   tab
 }
