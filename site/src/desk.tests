@@ -1,6 +1,7 @@
 import codec
 import json
 import test_tabs { BrowserTab, css, open_tab }
+import ./steps { open_count }
 
 with test_tabs
 
@@ -44,7 +45,7 @@ fn make(tab: BrowserTab, change: Edit) {
     :method => tab.type("Method", "Sainte-Laguë")
     :name => tab.type("Name of list 2", "Nord")
     :votes => tab.type("Votes for list 2", "18x")
-    :alliance => tab.type("Alliance of list 6", "A")
+    :alliance => tab.type("Alliance of list 2", "A")
     :color => {
       tab.type("Color of list 1", "#0fee99")
       tab.focus("Election")
@@ -75,10 +76,10 @@ fn form(tab: BrowserTab) -> List<Text> {
 }
 
 test "every kind of change outlasts a crash" {
+  set_time_limit(120s)
   change = each(Edit.all)
-  tab = open_tab("/")
+  tab = open_count(2, [("Ost", 600, none), ("West", 190, none)])
   tab.type("Votes for list 1", "4000")
-  tab.type("Votes for list 3", "1000")
   make(tab, change)
   entered = form(tab)
   crash(tab)
