@@ -67,6 +67,12 @@ test "lists can be added and removed" {
   expect tab.is_visible("Enter each list’s votes, and the seats appear here.")
 }
 
+test "a double click on a list's cross removes just that list" {
+  tab = open_count(3, [("Nord", 200, none), ("Süd", 90, none), ("West", 500, none)])
+  tab.double_click("Remove list 2")
+  expect legend(tab) == "Nord 1, West 2"
+}
+
 test "the sheet outlasts a reload, and two tabs work on the same one" {
   (first, second) = (open_tab("/"), open_tab("/"))
   first.type("Votes for list 1", "5000")
