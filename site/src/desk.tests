@@ -95,3 +95,26 @@ test "a sheet that an earlier version saved is opened, and can be changed" {
   tab.reload()
   expect tab.value("Name of list 1") == "Forum" and tab.value("Votes for list 1") == "700"
 }
+
+test "a double click on anything that takes figures away does what one click does" {
+  set_time_limit(120s)
+  (opener, target): (List<Text>, Text) = each(
+    ([], "Remove list 1"),
+    ([], "Remove list 2"),
+    ([], "Remove list 3"),
+    ([], "New count"),
+    (["New count"], "Replace"),
+    (["Examples"], "A tie in a village"),
+  )
+  var forms = List<List<Text>>()
+  for is_double in [false, true] {
+    tab = open_count(2, [("Ost", 600, none), ("Nord", 190, 0), ("Süd", 110, 0)])
+    for button in opener { tab.click(button) }
+    if is_double { tab.double_click(target) } else { tab.click(target) }
+    if tab.is_visible("Keep mine") { tab.click("Keep mine") }
+    forms.push(form(tab))
+    tab.close()
+  }
+
+  expect forms[1] == forms[0]
+}
