@@ -73,6 +73,12 @@ test "a double click on a list's cross removes just that list" {
   expect legend(tab) == "Nord 1, West 2"
 }
 
+test "the keyboard keeps its place when a list is removed" {
+  tab = open_count(3, [("Nord", 200, none), ("Süd", 90, none), ("West", 500, none)])
+  tab.press_in("Remove list 2", "enter")
+  expect legend(tab) == "Nord 1, West 2" and tab.is_focused("Remove list 2")
+}
+
 test "the sheet outlasts a reload, and two tabs work on the same one" {
   (first, second) = (open_tab("/"), open_tab("/"))
   first.type("Votes for list 1", "5000")

@@ -74,6 +74,11 @@ view EntryRow(row: Size, entry: Entry) {
     desk.change(it => it.entries[row].color = color)
   }
 
+  fn remove() {
+    desk.change(it => { _ = it.entries.remove(row) })
+    if row < desk.current.entries.size { Window.focus("remove-{@number}") }
+  }
+
   <div class="entry">
     <span class="list-number">"{@number}"</span>
     <input
@@ -109,10 +114,14 @@ view EntryRow(row: Size, entry: Entry) {
         <option value="{alliance}">"{letter(alliance)}"</option>
       }
     </select>
+    // A removal moves the next list into this row. The key makes its cross a new control, so that
+    // the rest of a double click is dropped.
     <button
+      key={desk.current.entries.size}
+      id="remove-{@number}"
       class="ghost icon small"
       aria-label="Remove list {@number}"
-      on.click={desk.change(it => { _ = it.entries.remove(row) })}
+      on.click={remove()}
     >
       <Icon name={icons.x}/>
     </button>
