@@ -29,3 +29,15 @@ pub fn rows(tab: BrowserTab, selector: Str) -> List<Text> {
   for row in cells.chunks(tab.count(css("{selector} th"))) { found.push(row.join(" | ")) }
   found
 }
+
+// What a page can be shown on, with the width that it has there. Paper is A4 less its margins.
+pub table Medium | width: Int {
+  desktop | 1280
+  phone | 375
+  paper | 700
+}
+
+pub fn show_on(tab: BrowserTab, medium: Medium) {
+  tab.resize(medium.width, 800)
+  tab.set_printing(medium == :paper)
+}
