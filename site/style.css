@@ -33,6 +33,9 @@
 /* Tables of figures are set more tightly than the data table's own style. */
 .figures :is(th, td) { height: auto; padding: 0.35rem 0.45rem }
 
+/* A name can wrap anywhere, so a crowded table would otherwise leave it one letter to a line. */
+.figures .name { min-width: 5.5rem }
+
 @media print {
   [role="tab"][aria-selected="false"] { display: none }
   .margins, .round { break-inside: avoid }

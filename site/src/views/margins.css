@@ -11,6 +11,5 @@
 @media screen and (max-width: 40rem) {
   .track, .margins :global(tr > :nth-child(3)) { display: none }
   .margins :global(th), .margins :global(th *) { height: auto; text-align: inherit; white-space: normal }
-  .margins :global(.name) { max-width: 5.5rem }
   .margins :global(:is(th, td)) { padding-inline: 0.25rem }
 }

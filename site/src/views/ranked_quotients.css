@@ -3,7 +3,6 @@
 .ranking :global([role="tablist"]) { flex-wrap: wrap; row-gap: 0 }
 .ranking :global([role="tab"]) { font-size: 0.85rem }
 .ranking :global(td) { padding-block: 0.15rem }
-.ranking :global(.name) { max-width: 9rem }
 
 .rank-missed { color: var(--muted-foreground) }
 .rank-tied { --row-background: var(--tie-wash); color: var(--tie); font-weight: 600 }
