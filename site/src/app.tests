@@ -1,5 +1,5 @@
 import test_tabs { css, open_tab }
-import ./steps { example_seats, legend, open_count }
+import ./steps { example_seats, legend, open_count, show_on }
 
 with test_tabs
 
@@ -126,6 +126,22 @@ test "a printout has the result and lines to sign, and no form" {
   tab.set_printing(true)
   expect tab.is_visible("Checked by") and not tab.is_visible("Add a list")
   expect legend(tab) == example_seats
+}
+
+test "a printout has the last list's quotients when the lists have their full names" {
+  names = [
+    "Sozialdemokratische Partei (SP)",
+    "Grünliberale Partei Musterwil",
+    "Die Mitte Musterwil",
+    "Evangelische Volkspartei (EVP)",
+    "FDP.Die Liberalen Musterwil",
+    "Schweizerische Volkspartei (SVP)",
+    "Eidgenössisch-Demokratische Union (EDU)",
+  ]
+  tab = open_count(9, List.filled_by(7, i => (names[i], 4000 - 310 * i, none)))
+  show_on(tab, :paper)
+  last = tab.bounding_box(css(".steps th:last-child"))
+  expect last.x + last.width <= F64(steps.Medium.paper.width)
 }
 
 test "random clicks and typing never break the page" {
