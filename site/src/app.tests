@@ -1,4 +1,4 @@
-import test_tabs { css, open_tab }
+import test_tabs { BrowserTab, css, open_tab }
 import ./steps { example_seats, legend, open_count, show_on }
 
 with test_tabs
@@ -142,6 +142,37 @@ test "a printout has the last list's quotients when the lists have their full na
   show_on(tab, :paper)
   last = tab.bounding_box(css(".steps th:last-child"))
   expect last.x + last.width <= F64(steps.Medium.paper.width)
+}
+
+test "all of a printout is on the paper, however long the names and figures" {
+  set_time_limit(120s)
+  name = each("P", "Freie Wähler und Gewerbe ".repeat(3), "Unabhängige".repeat(5))
+  votes = each(900, 90_000, 999_999_999)
+
+  // Seven contenders are the most that share a table.
+  tab = open_count(3, List.filled_by(9, i => {
+    ("{name}{i}", votes - 7 * i, if i < 3 { some(0) } else { none })
+  }))
+
+  check_fits_on_paper(tab)
+}
+
+test "so it is when quotients in the billions need five decimals" {
+  set_time_limit(120s)
+  check_fits_on_paper(open_count(200, [
+    ("Nord", 999_999_999, 0), ("Süd", 970_000_100, 0), ("Ost", 999_999_999, 1),
+    ("West", 989_700_101, 1), ("Tal", 9_000_000, none), ("Berg", 8_000_000, none),
+    ("See", 7_000_000, none), ("Au", 6_000_000, none), ("Ried", 5_000_000, none),
+  ]))
+}
+
+fn check_fits_on_paper(tab: BrowserTab) {
+  for layout in ["Deciding quotients", "Swiss worksheet"] {
+    show_on(tab, :desktop)
+    tab.click(layout)
+    show_on(tab, :paper)
+    expect not tab.overflows_horizontally(css("html, .figures"))
+  }
 }
 
 test "random clicks and typing never break the page" {
