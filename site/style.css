@@ -38,5 +38,7 @@
 
 @media print {
   [role="tab"][aria-selected="false"] { display: none }
+  .figures { margin-inline: 0; padding-inline: 0 }
+  .figures :is(th, td) { font-size: 0.75rem }
   .margins, .round { break-inside: avoid }
 }

@@ -34,7 +34,7 @@ main, .results { display: grid; grid-template-columns: minmax(0, 1fr); align-con
   .page { padding: 0 }
   .inputs { display: none }
   .masthead { padding-top: 0 }
-  .side-by-side { grid-template-columns: minmax(0, 1fr) minmax(23rem, 1fr); gap: 1.5rem }
+  .side-by-side { grid-template-columns: minmax(0, 1fr) minmax(26rem, 1fr); gap: 1.5rem }
   .signatures { display: flex; gap: 2rem; padding-top: 2.5rem; break-inside: avoid }
   .signatures span { flex: 1; border-top: 1px solid; font-size: 0.8rem }
 }

@@ -32,9 +32,9 @@ pub fn rows(tab: BrowserTab, selector: Str) -> List<Text> {
 
 // What a page can be shown on, with the width that it has there. Paper is A4 less its margins.
 pub table Medium | width: Int {
-  desktop | 1280
-  phone | 375
-  paper | 700
+  desktop        | 1280
+  phone          | 375
+  paper          | 700
 }
 
 pub fn show_on(tab: BrowserTab, medium: Medium) {

@@ -3,6 +3,7 @@ import extra/data_table
 import ../rules/count { Round }
 import ../rules/figures
 import ../rules/rounds
+import ../rules/split { Split }
 import ../rules/tally { Tally }
 import ../rules/working { Cell, Step }
 import ./tables { one_page }
@@ -10,13 +11,24 @@ import ./tables { one_page }
 data Line { step: Size, label: Text }
 Line is fields.Fields
 
-// Paper can't scroll, so more contenders than this go on in another table.
+// Paper can't scroll, so the contenders that don't fit go on in another table. Beside its label, a
+// printed line has room for this many characters.
+const line_length = 91
 const max_columns = 7
+
+fn columns_that_fit(split: Split, places: Int) -> Int {
+  most = split.shares.map(share => Int(share.votes)).max() else 0
+
+  // The other five are for the point, the mark and the space between columns.
+  column_length = figures.whole(most).char_count() + places + 5
+  min(line_length / column_length, max_columns)
+}
 
 pub view StepTable(tally: Tally, round: Round, steps: List<Step>) {
   live places = working.decimal_places(steps)
   live all = List.filled_by(tally.count.split(round).shares.size, at => Size(at))
-  live width = @all.size.ceil_div(@all.size.ceil_div(max_columns))
+  live tables = @all.size.ceil_div(columns_that_fit(tally.count.split(round), @places))
+  live width = @all.size.ceil_div(@tables)
 
   for i, contenders in @all.chunks(@width).map(part => part.list()) key i {
     <Columns tally={tally} round={round} steps={steps} contenders={contenders} places={@places}/>
