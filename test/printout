@@ -1,7 +1,7 @@
 #!/usr/bin/env python3
 # Prints the built page with Chromium, and reads the PDF back. A page test can't do this, since it
 # isn't split into sheets of paper.
-import functools, http.server, os, re, shutil, subprocess, sys, tempfile, threading, zlib
+import base64, functools, http.server, json, os, re, shutil, subprocess, sys, tempfile, threading, zlib
 
 CHROMIUM = os.environ.get("CHROME_PATH") or shutil.which("chromium") or sys.exit("no Chromium")
 TO_SIGN = "Place and date Entered by Checked by"
@@ -64,8 +64,24 @@ def read_lines(pdf):
     return [" ".join(lines[line].split()) for line in sorted(lines)]
 
 
-def check(name, address):
+def link(seats, alliances):
+    """A count with two lists in each alliance, and two that stand alone."""
+    letters = [None, None] + [at // 2 for at in range(2 * alliances)]
+    entries = [{"name": f"Liste {at + 1}", "votes": str(9000 - 731 * at), "alliance": letter, "color": 0}
+               for at, letter in enumerate(letters)]
+    sheet = json.dumps({"title": "Our commune", "seats": str(seats), "entries": entries})
+    return "#count=" + base64.urlsafe_b64encode(sheet.encode()).decode().rstrip("=")
+
+
+def check(name, address, seats, rounds):
     lines = read_lines(print_to_pdf(address))
+    if not any(f"{seats} seats ·" in line for line in lines):
+        sys.exit(f"{name}: another count was printed")
+
+    tables = sum(line.count("Seats awarded") for line in lines)
+    if tables != rounds:
+        sys.exit(f"{name}: {tables} of its {rounds} tables were printed to their end")
+
     if lines[-1] != TO_SIGN:
         sys.exit(f"{name}: the printout ends with {lines[-1]!r}, and not with the lines to sign")
 
@@ -75,4 +91,9 @@ server = http.server.ThreadingHTTPServer(("127.0.0.1", 0), handler)
 threading.Thread(target=server.serve_forever, daemon=True).start()
 site = f"http://127.0.0.1:{server.server_port}/"
 
-check("the example", site)
+check("the example", site, seats=15, rounds=3)
+
+# These move the page breaks through the tables, from a short record to the longest council's.
+for seats in [5, 12, 30, 70, 200]:
+    for alliances in [0, 1, 4]:
+        check(f"{seats} seats, {alliances} alliances", site + link(seats, alliances), seats, 1 + alliances)
