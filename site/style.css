@@ -36,7 +36,11 @@
 /* A name can wrap anywhere, so a crowded table would otherwise leave it one letter to a line. */
 .figures .name { min-width: 5.5rem }
 
+/* On paper, what's stacked is in plain blocks. Chromium misjudges the height of a grid's rows after
+   a page break, and draws what follows behind them. */
 @media print {
+  .part { display: block }
+  .part > * + *, .part > * + p { margin-top: 0.5rem }
   [role="tab"][aria-selected="false"] { display: none }
   .figures { margin-inline: 0; padding-inline: 0 }
   .figures :is(th, td) { font-size: 0.75rem }

@@ -31,6 +31,8 @@ main, .results { display: grid; grid-template-columns: minmax(0, 1fr); align-con
 .signatures { display: none }
 
 @media print {
+  main, .results { display: block }
+  .results > :global(* + *) { margin-top: 2rem }
   .page { padding: 0 }
   .inputs { display: none }
   .masthead { padding-top: 0 }

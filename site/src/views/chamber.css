@@ -12,3 +12,8 @@
 
 .legend b { padding-left: 0.45em; border-left: 1px solid var(--border); white-space: nowrap }
 .balance { color: var(--muted-foreground); font-size: 0.85rem; text-align: center }
+
+@media print {
+  .legend { display: block; text-align: center }
+  .legend li { display: inline-flex; margin: 0.2rem; text-align: start }
+}

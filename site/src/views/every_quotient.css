@@ -3,3 +3,8 @@
 .is-wide { grid-column: 1 / -1 }
 h3 { font-size: 0.95rem }
 h3 span { font-weight: 400 }
+
+@media print {
+  .working :global(.rounds), .round { display: block }
+  .round { margin-top: 1.25rem }
+}
