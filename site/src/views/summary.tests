@@ -29,6 +29,17 @@ test "in a small commune, a result is close if three misplaced ballots could cha
   expect says(tab, "Clear: it takes an error of 13 votes")
 }
 
+test "the verdict says that a vote on the wrong list counts twice" {
+  tab = open_count(2, [("Nord", 190, none), ("Süd", 110, none)])
+  expect says(tab, "Clear: it takes an error of 15 votes")
+  expect says(tab, "A vote for the wrong list counts twice, so it takes at least 8 such votes.")
+
+  // Ten are enough here, which is fewer than the headline's 15.
+  tab.type("Votes for list 1", "200")
+  tab.type("Votes for list 2", "100")
+  expect says(tab, "Tie: 1 seat awaits a tie-break.")
+}
+
 test "a tie is reported for each round that has one" {
   tab = open_count(3, [("Ost", 300, none), ("Nord", 150, 2), ("Süd", 150, 2)])
   expect says(tab, "Tie: 2 seats await a tie-break.")
