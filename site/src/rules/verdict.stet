@@ -108,9 +108,11 @@ fn contested(tally: Tally, contest: Contest) -> Verdict {
   claim tells_of(result, tally, contest)
 
   error = counted(contest.votes, "vote")
+  misplaced = counted(contest.votes.ceil_div(2), "such vote")
   details: List<Text> = [
     describe_contest(tally, contest),
     "No smaller error moves a seat, however it’s spread over the lists.",
+    "A vote for the wrong list counts twice, so it takes at least {misplaced}.",
   ]
   if contest.votes <= small_error(tally) {
     Verdict {
