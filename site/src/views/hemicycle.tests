@@ -5,6 +5,7 @@ with test_tabs
 
 expect short_name("Dorfliste") == "Dorf" and short_name("Überparteiliche  Liste") == "ÜL"
 expect short_name("List 12") == "L12"
+expect short_name("Freie Wähler Liste 12") == "FWL"
 
 test "each seat is drawn with its list's name and color" {
   tab = open_tab("/")
@@ -15,6 +16,11 @@ test "each seat is drawn with its list's name and color" {
 
   // Alliance A has the first third of the half circle.
   expect tab.attribute(css(".band-name", text: "Alliance A"), "transform") == "rotate(-60)"
+}
+
+test "lists with the same initials have their numbers on their seats" {
+  tab = open_count(3, [("Mitte", 100, none), ("Junge SP", 100, none), ("Junge SVP", 100, none)])
+  expect tab.texts(css(".seat text")) == ["Mitte", "#2", "#3"]
 }
 
 test "allies sit together, and a seat that they tie for stays with them" {
