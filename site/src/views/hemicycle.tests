@@ -23,6 +23,13 @@ test "lists with the same initials have their numbers on their seats" {
   expect tab.texts(css(".seat text")) == ["Mitte", "#2", "#3"]
 }
 
+test "no two lists' seats have the same mark, however alike their names" {
+  stem = each("", "#", "Grün", "Junge ", "Freie Wähler Liste ")
+  endings = ["", "", "1", "2", "12", "13", "SP", "SVP", "alternative", "alpin", "e Partei"]
+  tab = open_count(endings.size, endings.map(ending => ("{stem}{ending}", 100, none)))
+  expect Set.of(tab.texts(css(".seat text"))).size == endings.size
+}
+
 test "allies sit together, and a seat that they tie for stays with them" {
   tab = open_count(3, [("Nord", 150, 0), ("Ost", 600, none), ("Süd", 150, 0)])
   expect tab.texts(css(".seat text")).join(" ") == "? Ost Ost"
