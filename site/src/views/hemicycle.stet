@@ -2,7 +2,7 @@
 import ../rules/figures
 import ../rules/rounds
 import ../rules/seating { Place, Seat }
-import ../rules/tally { Tally }
+import ../rules/tally { Party, Tally }
 import ./paint { channels, is_light }
 
 const scale = 200.0
@@ -55,7 +55,7 @@ view Chair(tally: Tally, seat: Seat, place: Place, radius: F64) {
           y={y}
           font-size={0.54 * radius}
         >
-          {short_name(party.name)}
+          {mark(tally, party)}
         </text>
       }
     }
@@ -66,12 +66,32 @@ view Chair(tally: Tally, seat: Seat, place: Place, radius: F64) {
   }
 }
 
+// A list has its number instead if it has no short name, or one that could be another's mark.
+fn mark(tally: Tally, party: Party) -> Text {
+  short = short_name(party.name)
+  namesakes = tally.positions().count(at => short_name(tally.party(at).name) == short)
+  if short.is_empty() or namesakes > 1 or short.starts_with("#") {
+    "#{party.number}"
+  } else {
+    short
+  }
+}
+
+const max_letters = 4
+
 // A long name is cut to its initials, or if it's one word, to its first letters.
 fn short_name(name: Str) -> Text {
   if name.char_count() <= 5 { return name }
   words = name.split(' ').filter(word => not word.is_empty())
-  letters = if words.size > 1 { words.map(initial).join("") } else { name }
-  first_letters(letters, 4)
+  if words.size < 2 { return first_letters(name, max_letters) }
+
+  var letters = ""
+  for next in words.map(initial) {
+    if letters.char_count() + next.char_count() > max_letters { break }
+    letters.add(next)
+  }
+
+  letters
 }
 
 // A number is kept whole, or List 12 would look like List 1.

@@ -21,6 +21,8 @@ test "each seat is drawn with its list's name and color" {
 test "lists with the same initials have their numbers on their seats" {
   tab = open_count(3, [("Mitte", 100, none), ("Junge SP", 100, none), ("Junge SVP", 100, none)])
   expect tab.texts(css(".seat text")) == ["Mitte", "#2", "#3"]
+  tab.type("Name of list 2", "12345 Liste")
+  expect tab.texts(css(".seat text")) == ["Mitte", "#2", "JS"]
 }
 
 test "no two lists' seats have the same mark, however alike their names" {
