@@ -41,3 +41,12 @@ fn check_ranking(count: Count, round: Round) {
     expect line.quotient.votes == split.shares[line.contender].votes
   }
 }
+
+test "a runner-up isn't ranked above quotients that are higher, but past the last divisor" {
+  count =
+    Count(count.Election { method: :hagenbach_bischoff, seats: 200, blocs: [[100_000], [100]] })
+
+  // The second list's 100 ÷ 1 would be the thousandth.
+  expect ranked(count, :among)[199..].map(line => (line.rank, line.contender))
+    == [(200, 0), (201, 0)]
+}
