@@ -50,3 +50,25 @@ test "a runner-up isn't ranked above quotients that are higher, but past the las
   expect ranked(count, :among)[199..].map(line => (line.rank, line.contender))
     == [(200, 0), (201, 0)]
 }
+
+test "a rank counts every higher quotient, up to the largest council and however lopsided" {
+  method = each(quotient.Method.all)
+  seats = each(1, 50, 197, 198, 199, 200)
+  votes = [100_000, each(0, 100, 260, 499, 500, 1000, 100_000), 90]
+  count = Count(count.Election { method, seats, blocs: votes.map(own => count.Bloc([own])) })
+  for line in ranked(count, :among) {
+    var higher = 0
+    for held in 0..2 * max_seats {
+      divisor = tenths(method, held)
+      higher += votes.count(own => own * line.quotient.divisor > line.quotient.votes * divisor)
+    }
+
+    expect line.rank == higher + 1
+  }
+}
+
+// Unlike `Method.divisor`, this goes on past the largest council.
+fn tenths(method: quotient.Method, held: Int) -> Int {
+  if method == :hagenbach_bischoff { return 10 * (held + 1) }
+  if method == :modified_sainte_lague and held == 0 { 14 } else { 10 * (2 * held + 1) }
+}
