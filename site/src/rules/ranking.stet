@@ -49,6 +49,9 @@ pub fn ranked(count: Count, round: Round) -> List<Ranked> {
   }
 
   last_rank = all.count(it => it.fate != :missed) + runners_up
-  all.retain(it => it.rank <= last_rank)
+
+  // Below a contender's last quotient, a rank would miss the ones past the last divisor.
+  floors = split.shares.map(share => split.method.quotient(share.votes, max_seats))
+  all.retain(it => it.rank <= last_rank and not floors.any(floor => floor.beats(it.quotient)))
   all
 }
