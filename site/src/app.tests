@@ -157,7 +157,7 @@ test "all of a printout is on the paper, however long the names and figures" {
   check_fits_on_paper(tab)
 }
 
-test "so it is when quotients in the billions need five decimals" {
+test "a printout fits when quotients in the billions need five decimals" {
   set_time_limit(120s)
   check_fits_on_paper(open_count(200, [
     ("Nord", 999_999_999, 0), ("Süd", 970_000_100, 0), ("Ost", 999_999_999, 1),
