@@ -1,5 +1,5 @@
 import test_tabs { BrowserTab, css, open_tab }
-import ../steps { open_count }
+import ../steps { legend, open_count }
 
 with test_tabs
 
@@ -70,4 +70,41 @@ test "four allies can tie for two seats, and their alliance for a third" {
 
 test "a list that stands unopposed has no contest" {
   expect says(open_count(3, [("Ost", 300, none)]), "Only one list is standing.")
+}
+
+const provisional = "Provisional: some votes aren’t entered yet."
+
+fn headline(tab: BrowserTab) -> Text { tab.texts(css(".verdict strong")).join(" ") }
+
+test "a count is provisional until its last list has votes, even if they're 0" {
+  tab = open_count(7, [("Nord", 4200, none), ("Ost", 2900, none), ("West", 1, none)])
+  tab.type("Votes for list 3", "")
+  expect headline(tab) == provisional
+  expect tab.texts(css(".verdict p")) == ["Enter 0 for a list with no votes, or remove its row."]
+  expect tab.is_visible("No votes are entered for West, so this result is provisional.")
+  expect legend(tab) == "Nord 4, Ost 3, West 0"
+  margins = tab.texts(css(".margins td"))
+
+  tab.type("Votes for list 3", "0")
+  expect headline(tab) == "Clear: it takes an error of 380 votes to change the result."
+  expect tab.texts(css(".margins td")) == margins
+  tab.type("Votes for list 3", "1500")
+  expect headline(tab) == "Clear: it takes an error of 250 votes to change the result."
+  expect legend(tab) == "Nord 4, Ost 2, West 1"
+}
+
+test "a new row with no name makes a close count provisional, until it's removed" {
+  tab = open_tab("/")
+  tab.click("Add a list")
+  expect headline(tab) == provisional
+  tab.click("Remove list 8")
+  expect headline(tab) == "Close: an error of 24 votes could change the result."
+}
+
+test "a tie is reported in full while a list's votes are blank" {
+  tab = open_count(2, [("Nord", 400, none), ("Ost", 200, none), ("West", 1, none)])
+  tab.type("Votes for list 3", "")
+  expect headline(tab) == "Tie: 1 seat awaits a tie-break."
+  expect says(tab, "Nord and Ost tie for 1 seat, since 400 ÷ 2 = 200 ÷ 1.")
+  expect tab.is_visible("No votes are entered for West, so this result is provisional.")
 }
