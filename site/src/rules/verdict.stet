@@ -3,7 +3,8 @@ import ./closest { Contest, closest_contest, is_contest, withstands }
 import ./count { Election, total }
 import ./figures { counted, listed }
 import ./rounds
-import ./tally { Tally }
+import ./sheet { Sheet }
+import ./tally { Tally, read_sheet }
 import ./ties { Tie }
 
 pub type Firmness = tied | close | clear
@@ -101,6 +102,14 @@ pub fn Verdict.new(tally: Tally) -> Verdict {
     else return Verdict { firmness: :clear, headline: "Only one list is standing.", details: [] }
 
   contested(tally, contest)
+}
+
+// Nobody is told that a sheet is close or clear while any of its votes are blank.
+pub proof fn unfinished_sheet_is_never_judged(sheet: Sheet, row: Size) {
+  require row < sheet.entries.size and sheet.entries[row].votes.is_blank()
+  claim if read_sheet(sheet) is :counted(tally) and Verdict(tally) returns verdict {
+    verdict.firmness is not (:close | :clear)
+  }
 }
 
 fn contested(tally: Tally, contest: Contest) -> Verdict {
