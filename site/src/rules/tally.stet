@@ -9,7 +9,12 @@ import ./sheet { Alliance, Color, Entry, Sheet, alliance_name }
 // A party's list. Its number is its row on the sheet, from 1.
 pub data Party { key number: Int, name: Text, color: Color, votes: Votes, alliance: Alliance? }
 
-pub type Tally { pub readonly blocs: List<List<Party>>, pub readonly count: Count }
+pub type Tally {
+  pub readonly blocs: List<List<Party>>,
+  pub readonly count: Count,
+  // Whether every list's votes are entered. The count takes a blank as 0.
+  pub readonly is_finished: Bool,
+}
   claim @count.election.has_votes() and @count.election.seats > 0
   // Each position in the count has a party, and holds that party's votes.
   claim @blocs.size == @count.election.blocs.size and @blocs.size <= max_lists
@@ -84,6 +89,7 @@ pub fn read_sheet(sheet: Sheet) -> Reading {
         every party in members { is_entered(sheet, party) }
       })
       and has_every_row(tally.blocs, sheet.entries.size)
+      and tally.is_finished == every entry in sheet.entries { not entry.votes.is_blank() }
   }
 
   claim never panics
@@ -111,7 +117,11 @@ pub fn read_sheet(sheet: Sheet) -> Reading {
 
   blocs = form_blocs(parties)
   votes = blocs.map(members => Bloc(members.map(party => party.votes)))
-  :counted(Tally { blocs, count: Count(Election { method: sheet.method, seats, blocs: votes }) })
+  :counted(Tally {
+    blocs,
+    count: Count(Election { method: sheet.method, seats, blocs: votes }),
+    is_finished: not sheet.entries.any(entry => entry.votes.is_blank()),
+  })
 }
 
 // A blank counts as no votes, so that the result can grow as the sheet is filled in.

@@ -7,9 +7,15 @@ import ./sheet { Sheet }
 import ./tally { Tally, read_sheet }
 import ./ties { Tie }
 
-pub type Firmness = tied | close | clear
+pub type Firmness = tied | provisional | close | clear
 
 pub data Verdict { firmness: Firmness, headline: Text, details: List<Text> }
+
+const provisional = Verdict {
+  firmness: :provisional,
+  headline: "Provisional: some votes aren’t entered yet.",
+  details: ["Enter 0 for a list with no votes, or remove its row."],
+}
 
 // An error is small if it's within 0.1% of the votes, or if three ballots on the wrong pile could
 // cause it. A ballot has a vote for each seat, which one list would then lose and another gain.
@@ -74,9 +80,13 @@ pub fn Verdict.new(tally: Tally) -> Verdict {
   claim (result.firmness == :tied) == (tally.count.open() > 0)
   claim if result.firmness == :tied { reports_each_tie(result.details, tally) }
 
+  // Nor is it while any votes are blank, and then no error is stated.
+  claim (result.firmness == :provisional) == (not tally.is_finished and tally.count.open() == 0)
+  claim if result.firmness == :provisional { result == provisional }
+
   // It's close just if the smallest error that changes the result is small.
   spec is_unopposed = tally.blocs.size == 1 and tally.blocs[0].size == 1
-  claim if result.firmness != :tied {
+  claim if result.firmness is :close | :clear {
     match closest_contest(tally.count) {
       some(contest) => (result.firmness == :close) == is_small(tally.count.election, contest.votes)
       none => result.firmness == :clear and is_unopposed
@@ -90,7 +100,7 @@ pub fn Verdict.new(tally: Tally) -> Verdict {
     }
   }
 
-  claim if result.firmness != :tied and closest_contest(tally.count) is some(contest) {
+  claim if result.firmness is (:close | :clear) and closest_contest(tally.count) is some(contest) {
     tells_of(result, tally, contest)
   }
 
@@ -98,6 +108,7 @@ pub fn Verdict.new(tally: Tally) -> Verdict {
   claim terminates
 
   if tally.count.open() > 0 { return tied(tally) }
+  if not tally.is_finished { return provisional }
   contest = closest_contest(tally.count)
     else return Verdict { firmness: :clear, headline: "Only one list is standing.", details: [] }
 

@@ -16,5 +16,6 @@ li { margin: 0 }
 
 .verdict p { grid-column: 2; color: var(--foreground); font-size: 0.9rem }
 .is-tied { background: var(--tie-wash); color: var(--tie) }
+.is-provisional { background: var(--muted); color: var(--foreground) }
 .is-close { background: var(--close-wash); color: var(--primary-text) }
 .is-clear { background: var(--won-wash); color: light-dark(#17632f, #7fd69a) }

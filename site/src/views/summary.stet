@@ -26,6 +26,7 @@ pub view Summary(tally: Tally) {
     <div class="verdict is-{verdict.firmness.name}" role="status">
       match verdict.firmness {
         :tied => <Icon name={icons.scale}/>
+        :provisional => <Icon name={icons.circle_dashed}/>
         :close => <Icon name={icons.triangle_alert}/>
         :clear => <Icon name={icons.circle_check}/>
       }

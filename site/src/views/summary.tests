@@ -101,6 +101,15 @@ test "a new row with no name makes a close count provisional, until it's removed
   expect headline(tab) == "Close: an error of 24 votes could change the result."
 }
 
+test "a provisional verdict has its own color and no tick, and is printed" {
+  tab = open_count(7, [("Nord", 4200, none), ("Ost", 2900, none), ("West", 0, none)])
+  tick = css(".verdict path[d='{tab.attribute(css(".verdict path"), "d") else ""}']")
+  expect tab.count(css(".verdict.is-clear")) == 1 and tab.count(tick) == 1
+  tab.type("Votes for list 3", "")
+  tab.set_printing(each(false, true))
+  expect tab.texts(css(".verdict.is-provisional strong")) == [provisional] and tab.count(tick) == 0
+}
+
 test "a tie is reported in full while a list's votes are blank" {
   tab = open_count(2, [("Nord", 400, none), ("Ost", 200, none), ("West", 1, none)])
   tab.type("Votes for list 3", "")
