@@ -96,6 +96,36 @@ test "a sheet that an earlier version saved is opened, and can be changed" {
   expect tab.value("Name of list 1") == "Forum" and tab.value("Votes for list 1") == "700"
 }
 
+const lost_notice = "Your saved count couldn’t be read. Please enter it again."
+const city = json.encode(Example.city.sheet())
+const village = json.encode(Example.village_tie.sheet())
+
+fn is_blank(tab: BrowserTab) -> Bool {
+  ["Election", "Seats to fill", "Name of list 1", "Votes for list 1"].all(it => tab.value(it) == "")
+}
+
+fn cut_short(text: Str) -> Text { text.first_bytes(text.size / 2) }
+
+// Opens the page on the texts that this version and an earlier one have saved.
+fn open_saved(latest: Str?, older: Str? = none) -> BrowserTab {
+  tab = open_tab("/")
+  tab.store(:local, "sheet", older, is_heard: false)
+  tab.store(:unsent, "sheet", latest, is_heard: false)
+  tab.reload()
+  tab
+}
+
+test "a saved count that was cut short gives a blank sheet, and a notice until that's changed" {
+  tab = open_saved(cut_short(city), older: village)
+  expect is_blank(tab) and tab.is_visible(lost_notice)
+  tab.reload()
+  expect is_blank(tab) and tab.is_visible(lost_notice)
+  tab.type("Seats to fill", "7")
+  expect not tab.is_visible(lost_notice)
+  tab.reload()
+  expect tab.value("Seats to fill") == "7" and not tab.is_visible(lost_notice)
+}
+
 test "a double click on anything that takes figures away does what one click does" {
   set_time_limit(120s)
   (opener, target): (List<Text>, Text) = each(
