@@ -1,6 +1,6 @@
 import codec
 import json
-import test_tabs { BrowserTab, css, open_tab }
+import test_tabs { BrowserTab, css, open_tab, wait }
 import ./steps { open_count }
 
 with test_tabs
@@ -107,16 +107,16 @@ fn is_blank(tab: BrowserTab) -> Bool {
 fn cut_short(text: Str) -> Text { text.first_bytes(text.size / 2) }
 
 // Opens the page on the texts that this version and an earlier one have saved.
-fn open_saved(latest: Str?, older: Str? = none) -> BrowserTab {
+fn open_saved(latest: Str?, earlier: Str? = none) -> BrowserTab {
   tab = open_tab("/")
-  tab.store(:local, "sheet", older, is_heard: false)
+  tab.store(:local, "sheet", earlier, is_heard: false)
   tab.store(:unsent, "sheet", latest, is_heard: false)
   tab.reload()
   tab
 }
 
 test "a saved count that was cut short gives a blank sheet, and a notice until that's changed" {
-  tab = open_saved(cut_short(city), older: village)
+  tab = open_saved(cut_short(city), earlier: village)
   expect is_blank(tab) and tab.is_visible(lost_notice)
   tab.reload()
   expect is_blank(tab) and tab.is_visible(lost_notice)
@@ -124,6 +124,90 @@ test "a saved count that was cut short gives a blank sheet, and a notice until t
   expect not tab.is_visible(lost_notice)
   tab.reload()
   expect tab.value("Seats to fill") == "7" and not tab.is_visible(lost_notice)
+}
+
+const damaged: List<Text> = [
+  "",
+  "null",
+  "[]",
+  cut_short(city),
+  city + "x",
+  city.replace("hagenbach_bischoff", "hare"),
+  city.replace(`"alliance":2`, `"alliance":15`),
+  city.replace(`"seats":"80"`, `"seats":80`),
+]
+
+test "only the newest saved count is opened, and if it's damaged the page says so" {
+  set_time_limit(120s)
+  text = each(damaged)
+  saves: List<(Text?, Text?)> = [(text, none), (text, village), (none, text)]
+  (latest, earlier) = each(saves)
+  tab = open_saved(latest, earlier: earlier)
+  expect is_blank(tab) and tab.is_visible(lost_notice)
+}
+
+test "there's no notice on a first visit, or if the newest saved count can be read" {
+  saves: List<(Text?, Text?, Text)> = [
+    (none, none, "Musterwil"),
+    (none, village, "Pattikon"),
+    (city, village, "Beispielstadt"),
+    (city, cut_short(village), "Beispielstadt"),
+  ]
+  (latest, earlier, title) = each(saves)
+  tab = open_saved(latest, earlier: earlier)
+  expect tab.value("Election").starts_with(title) and not tab.is_visible(lost_notice)
+}
+
+test "every tab has the notice, until one of them changes the sheet" {
+  first = open_saved(city)
+  first.store(:unsent, "sheet", cut_short(city))
+  second = open_tab("/")
+  expect first.is_visible(lost_notice) and second.is_visible(lost_notice)
+
+  // A tab that was already open may have the only copy of the figures.
+  expect first.value("Seats to fill") == "80" and is_blank(second)
+  make(second, each(Edit.title, Edit.method, Edit.votes, Edit.add, Edit.remove))
+  expect not first.is_visible(lost_notice) and not second.is_visible(lost_notice)
+  expect form(first) == form(second)
+}
+
+test "any example can take the place of a damaged count" {
+  example = each(Example.all)
+  tab = open_saved(cut_short(city), earlier: village)
+  for button in ["Examples", example.title] { tab.click(button) }
+  expect tab.value("Election") == example.sheet().title and not tab.is_visible(lost_notice)
+  tab.reload()
+  expect tab.value("Election") == example.sheet().title and not tab.is_visible(lost_notice)
+}
+
+test "the notice goes with a change that can't be saved, and comes back after a reload" {
+  tab = open_saved(cut_short(city), earlier: village)
+  tab.set_storage_full(true)
+  tab.click("New count")
+  expect is_blank(tab)
+  tab.type("Seats to fill", "7")
+  expect tab.value("Seats to fill") == "7" and not tab.is_visible(lost_notice)
+  tab.click("Undo")
+  expect is_blank(tab)
+  tab.reload()
+  expect is_blank(tab) and tab.is_visible(lost_notice)
+}
+
+test "a first visit can start a new count, even if the browser won't save" {
+  tab = open_tab("/")
+  tab.set_storage_full(each(false, true))
+  tab.click("New count")
+  expect is_blank(tab) and not tab.is_visible(lost_notice)
+}
+
+test "a link doesn't take the place of a damaged count unannounced" {
+  announcement = "Your saved count couldn’t be read. These figures are from the link."
+  is_damaged = each(true, false)
+  open_saved(if is_damaged { cut_short(city) } else { city }).close()
+  tab = open_tab("/#count={codec.base64_url(village)}")
+  wait(10m)
+  expect tab.value("Name of list 1") == "Forum" and not tab.is_visible(lost_notice)
+  expect tab.is_visible(announcement) == is_damaged
 }
 
 test "a double click on anything that takes figures away does what one click does" {
