@@ -11,6 +11,8 @@
 
 h1 { color: var(--primary-text); font-size: clamp(1.6rem, 3vw, 2.3rem); font-weight: 700; letter-spacing: -0.035em }
 
+.lost { margin: 0 0 1.25rem }
+
 main, .results { display: grid; grid-template-columns: minmax(0, 1fr); align-content: start; gap: 2rem 2.5rem }
 .results { container-type: inline-size }
 .empty { min-height: 20rem; align-content: center; border: 1px dashed var(--border); font-size: 1rem }

@@ -27,6 +27,11 @@ view Page() {
       </hgroup>
       <Toolbar/>
     </header>
+    if desk.is_lost {
+      <p class="alert warning lost" role="alert">
+        "Your saved count couldn’t be read. Please enter it again."
+      </p>
+    }
     <main>
       <div class="inputs"><EntryForm/></div>
       <div class="results">

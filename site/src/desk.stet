@@ -15,9 +15,16 @@ var typing_in: Text? = none
 live older = storage.slot("sheet", Example.close_count.sheet())
 
 // Only `:unsent` outlasts a crash of the browser. Undo mustn't erase what another tab has entered.
-live saved = storage.slot("sheet", @older.value, area: :unsent, on.outside_change: forget_history())
+// A slot won't save its default over text that it can't read, so that mustn't be an example.
+live saved =
+  storage.slot("sheet", Sheet.blank(), area: :unsent, on.outside_change: forget_history())
 
-pub live current = @saved.value
+// The newest saved sheet can't be read, and there has been no change since, even one that failed to
+// save. Its text stays until a change replaces it, so this outlasts a reload.
+pub live is_lost = (@saved.is_unreadable and not @saved.has_failed)
+  or (@saved.found is none and @older.is_unreadable)
+
+pub live current = if @saved.found is none and not @is_lost { @older.value } else { @saved.value }
 pub live reading = read_sheet(@current)
 pub live can_undo = @history.can_undo()
 pub live can_redo = @history.can_redo()

@@ -55,6 +55,12 @@ pub view LinkQuestion() {
 }
 
 fn accept(shared: Sheet) {
+  // The change ends the page's own notice, which may not have been seen yet.
+  if desk.is_lost {
+    message = "Your saved count couldn’t be read. These figures are from the link."
+    toasts.show(message, kind: :error, duration: 0s)
+  }
+
   desk.change(it => it = shared)
   @offered = none
 }
