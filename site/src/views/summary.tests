@@ -117,3 +117,12 @@ test "a tie is reported in full while a list's votes are blank" {
   expect says(tab, "Nord and Ost tie for 1 seat, since 400 ÷ 2 = 200 ÷ 1.")
   expect tab.is_visible("No votes are entered for West, so this result is provisional.")
 }
+
+test "a list that has an alliance's name is pointed out, and counted as usual" {
+  tab = open_count(3, [("alliance a", 600, none), ("Nord", 400, 0), ("Ost", 200, 0)])
+  warning = "List 1 has the same name as Alliance A."
+  expect tab.is_visible(warning)
+  expect legend(tab) == "alliance a 1 or 2, Nord 1 or 2, Ost 0 or 1"
+  for number in [2, 3] { tab.type("Alliance of list {number}", "B") }
+  expect not tab.is_visible(warning)
+}
