@@ -1,3 +1,5 @@
+import ./rounds
+
 fn sheet_of(votes: [Text], seats: Str = "5") -> Sheet {
   Sheet { seats, entries: votes.map(text => Entry { votes: text, color: 0 }) }
 }
@@ -44,4 +46,40 @@ test "likely slips are pointed out" {
     "List 3 repeats the name GRÜNE.",
   ]
   expect warnings(sheet_of(["5", "0"])).is_empty()
+}
+
+// Each name as it's typed, with the alliance that it would be taken for.
+const lookalikes: List<(Text, Int?)> = [
+  ("Alliance A", 0),
+  ("alliance a", 0),
+  ("\u{a0}ALLIANCE B ", 1),
+  ("Alliance C", 2),
+  ("Alliance AB", none),
+  ("A", none),
+  ("", none),
+]
+
+type Lookalike = Int where 0 <= it < 7
+type NamedRows = List<(Lookalike, FewAlliances?)> where it.size <= 8
+
+test "just those lists are pointed out that have the name of an alliance in the count" (
+  rows: NamedRows,
+) {
+  var sheet = sheet_of(rows.map(_ => "1"))
+  for i, row in rows {
+    sheet.entries[i].name = lookalikes[row.0].0
+    sheet.entries[i].alliance = row.1.map(it => Alliance(it))
+  }
+
+  :counted(tally) = read_sheet(sheet) else return
+  var expected = List<Text>()
+  for i, row in rows {
+    for bloc in rounds.alliances(tally) {
+      if tally.blocs[bloc][0].alliance.map(it => Int(it)) == lookalikes[row.0].1 {
+        expected.push("List {i + 1} has the same name as {rounds.bloc_name(tally, bloc)}.")
+      }
+    }
+  }
+
+  expect warnings(sheet).filter(warning => warning.contains("same name")) == expected
 }
