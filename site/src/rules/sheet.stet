@@ -54,6 +54,10 @@ pub fn Sheet.name_of(self, row: Size) -> Text {
   if name.is_empty() { "List {row + 1}" } else { name }
 }
 
+pub fn Sheet.lists_in(self, alliance: Alliance) -> Int {
+  @entries.count(entry => entry.alliance == alliance)
+}
+
 // The alliances that a list can join, which are those in use and one new one.
 pub fn Sheet.alliance_choices(self) -> List<Alliance> {
   var choices = List<Alliance>(), has_new = false

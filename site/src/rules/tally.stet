@@ -210,12 +210,19 @@ pub fn Obstacle.advice(self) -> Text {
 // What can be counted, but may well be a slip.
 pub fn warnings(sheet: Sheet) -> List<Text> {
   var found = List<Text>(), blank = List<Text>(), names = Set<Text>()
+  alliances = sheet.alliance_choices().filter(alliance => sheet.lists_in(alliance) > 1)
+  alliance_names = Map.of(alliances.map(alliance_name), name => (unicode.name_key(name), name))
   for row, entry in sheet.entries {
     name = sheet.name_of(row)
+    name_key = unicode.name_key(name)
     if entry.votes.is_blank() { blank.push(name) }
-    if names.has(unicode.name_key(name)) { found.push("List {row + 1} repeats the name {name}.") }
-    names.add(unicode.name_key(name))
-    if entry.alliance is some(joined) and sheet.entries.count(it => it.alliance == joined) == 1 {
+    if names.has(name_key) { found.push("List {row + 1} repeats the name {name}.") }
+    names.add(name_key)
+    if alliance_names.get(name_key) is some(alliance) {
+      found.push("List {row + 1} has the same name as {alliance}.")
+    }
+
+    if entry.alliance is some(joined) and sheet.lists_in(joined) == 1 {
       found.push("{alliance_name(joined)} has only {name}, which is counted as standing alone.")
     }
   }
