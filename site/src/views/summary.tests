@@ -68,6 +68,36 @@ test "four allies can tie for two seats, and their alliance for a third" {
   expect tab.is_visible("2 awarded + 3 awaiting a tie-break = 5 available")
 }
 
+test "a tie names the alliance that it's within" {
+  tab = open_count(4, [("Nord", 300, 0), ("Ost", 100, 0), ("Süd", 90, 1), ("West", 90, 1)])
+  expect says(tab, "Within Alliance A, Nord and Ost tie for 1 seat, since 300 ÷ 3 = 100 ÷ 1.")
+  expect says(tab, "Within Alliance B, Süd and West tie for 1 seat, since 90 ÷ 1 = 90 ÷ 1.")
+}
+
+test "a follow-up tie names the alliance whose tie-break it would follow" {
+  tab = open_count(5, [("Nord", 500, 0), ("Ost", 100, 0), ("Süd", 300, 1), ("West", 300, 1)])
+  expect says(
+    tab,
+    "If Alliance B wins its tie-break, Süd and West tie for 1 seat, since 300 ÷ 2 = 300 ÷ 2.",
+  )
+}
+
+test "a tie is explained with the chosen method's divisors" {
+  tab = open_count(2, [("Nord", 300, none), ("Ost", 100, none)])
+  tab.type("Method", "Sainte-Laguë")
+  expect says(tab, "Nord and Ost tie for 1 seat, since 300 ÷ 3 = 100 ÷ 1.")
+  tab.type("Method", "Modified Sainte-Laguë")
+  tab.type("Votes for list 2", "140")
+  expect says(tab, "Nord and Ost tie for 1 seat, since 300 ÷ 3 = 140 ÷ 1.4.")
+}
+
+test "a contest within an alliance has the headline's error" {
+  tab = open_count(3, [("Nord", 5000, 0), ("Ost", 2490, 0), ("West", 3300, none)])
+  expect says(tab, "Close: an error of 10 votes could change the result.")
+  expect says(tab, "With 10 more, Ost would catch up with Nord for a seat.")
+  expect says(tab, "at least 5 such votes")
+}
+
 test "a list that stands unopposed has no contest" {
   expect says(open_count(3, [("Ost", 300, none)]), "Only one list is standing.")
 }
