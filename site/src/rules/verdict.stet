@@ -1,9 +1,9 @@
 // Says in words how firm the result is.
 import ./closest { Contest, closest_contest, is_contest, withstands }
-import ./count { Election, total }
+import ./count { Count, Election, total }
 import ./figures { counted, listed }
 import ./rounds
-import ./sheet { Sheet }
+import ./sheet { Sheet, alliance_name }
 import ./tally { Tally, read_sheet }
 import ./ties { Tie }
 
@@ -31,16 +31,57 @@ pub fn small_error(tally: Tally) -> Int {
   max(tally.total_votes() / 1000, 3 * misplaced_ballot)
 }
 
-// The sentence lists the tie's contenders by name, and then the seats that they tie for.
+// The sentence gives the tie's alliance, its contenders, its seats and its quotients, and no more.
 pub spec fn reports(sentence: Str, tally: Tally, tie: Tie) -> Bool {
-  ties.is_exact(tally.count, tie) and any names: List<Text> {
-    names.size == tie.contenders.size
-      and (every i, at in tie.contenders {
-        names[i] == rounds.contender(tally, tie.round, at).name
-      })
-      and listed(names) returns _
-      and counted(tie.seats, "seat") returns _
-      and sentence.contains("{listed(names)} tie for {counted(tie.seats, "seat")}")
+  ties.is_exact(tally.count, tie) and any opening: Text {
+    any names: List<Text> {
+      any divisions: List<Text> {
+        names_alliance(opening, tally, tie)
+          and names_contenders(names, tally, tie)
+          and are_tied_quotients(divisions, tally.count, tie)
+          and listed(names) returns _
+          and counted(tie.seats, "seat") returns _
+          and sentence
+            == "{opening}{listed(names)} tie for {counted(tie.seats, "seat")}, since {divisions.join(" = ")}."
+      }
+    }
+  }
+}
+
+// A tie within an alliance opens with the letter that all of its lists were given.
+pub spec fn names_alliance(opening: Str, tally: Tally, tie: Tie) -> Bool {
+  require ties.is_exact(tally.count, tie)
+
+  :within(bloc) = tie.round else return opening == ""
+  every party in tally.blocs[bloc] {
+    party.alliance is some(joined)
+      and opening
+        == if tie.is_follow_up {
+          "If {alliance_name(joined)} wins its tie-break, "
+        } else {
+          "Within {alliance_name(joined)}, "
+        }
+  }
+}
+
+pub spec fn names_contenders(names: [Text], tally: Tally, tie: Tie) -> Bool {
+  require ties.is_exact(tally.count, tie)
+
+  names.size == tie.contenders.size
+    and every i, at in tie.contenders { names[i] == rounds.contender(tally, tie.round, at).name }
+}
+
+// Each is its contender's votes over its next divisor in the election's method, and all of them
+// equal the highest quotient that has no seat.
+pub spec fn are_tied_quotients(divisions: [Text], count: Count, tie: Tie) -> Bool {
+  require ties.is_exact(count, tie)
+
+  split = count.split(tie.round)
+  divisions.size == tie.contenders.size and every i, at in tie.contenders {
+    quotient = count.election.method.quotient(split.shares[at].votes, split.shares[at].seats)
+    quotient.ties(split.bar)
+      and figures.division(quotient) returns _
+      and divisions[i] == figures.division(quotient)
   }
 }
 
@@ -79,6 +120,9 @@ pub fn Verdict.new(tally: Tally) -> Verdict {
   // A result is never called close or clear while a seat awaits a tie-break.
   claim (result.firmness == :tied) == (tally.count.open() > 0)
   claim if result.firmness == :tied { reports_each_tie(result.details, tally) }
+  claim if result.firmness == :tied and counted(tally.count.open(), "seat") returns seats {
+    result.headline.starts_with("Tie: {seats} await")
+  }
 
   // Nor is it while any votes are blank, and then no error is stated.
   claim (result.firmness == :provisional) == (not tally.is_finished and tally.count.open() == 0)
@@ -188,6 +232,9 @@ fn describe_tie(tally: Tally, tie: Tie) -> Text {
     :within(bloc) => "Within {rounds.bloc_name(tally, bloc)}, "
   }
 
+  prove names_alliance(opening, tally, tie)
+  prove names_contenders(names, tally, tie)
+  prove are_tied_quotients(divisions, tally.count, tie)
   stake = "{listed(names)} tie for {counted(tie.seats, "seat")}"
   "{opening}{stake}, since {divisions.join(" = ")}."
 }
