@@ -92,7 +92,8 @@ pub spec fn reports_each_tie(details: [Text], tally: Tally) -> Bool {
   details.size == all.size + 1 and every i, tie in all { reports(details[i], tally, tie) }
 }
 
-// The words agree with the firmness, and give the contest's error and its two sides.
+// The words agree with the firmness, and give the contest's two sides. Its error is the same in the
+// headline and below it, and half of it, rounded up, is given for votes on the wrong list.
 pub spec fn tells_of(verdict: Verdict, tally: Tally, contest: Contest) -> Bool {
   require is_contest(tally.count, contest)
 
@@ -100,19 +101,25 @@ pub spec fn tells_of(verdict: Verdict, tally: Tally, contest: Contest) -> Bool {
     and (if counted(contest.votes, "vote") returns error {
       verdict.headline.contains("an error of {error}")
     })
-    and verdict.details.size > 0
-    and names_both_sides(verdict.details[0], tally, contest)
+    and verdict.details.size == 3
+    and states_contest(verdict.details[0], tally, contest)
+    and (if counted((contest.votes + 1) / 2, "such vote") returns misplaced {
+      verdict.details[2].ends_with(" at least {misplaced}.")
+    })
 }
 
-pub spec fn names_both_sides(sentence: Str, tally: Tally, contest: Contest) -> Bool {
+pub spec fn states_contest(sentence: Str, tally: Tally, contest: Contest) -> Bool {
   require is_contest(tally.count, contest)
 
   holder = rounds.contender(tally, contest.round, contest.holder).name
   rival = rounds.contender(tally, contest.round, contest.rival).name
-  if contest.is_rivals_gain(tally.count) {
-    sentence.ends_with(" more, {rival} would catch up with {holder} for a seat.")
-  } else {
-    sentence.ends_with(" fewer, {holder} would be caught by {rival} for a seat.")
+  if figures.whole(contest.votes) returns amount {
+    sentence
+      == if contest.is_rivals_gain(tally.count) {
+        "With {amount} more, {rival} would catch up with {holder} for a seat."
+      } else {
+        "With {amount} fewer, {holder} would be caught by {rival} for a seat."
+      }
   }
 }
 
@@ -168,7 +175,7 @@ pub proof fn unfinished_sheet_is_never_judged(sheet: Sheet, row: Size) {
 }
 
 fn contested(tally: Tally, contest: Contest) -> Verdict {
-  proved require is_contest(tally.count, contest)
+  proved require is_contest(tally.count, contest) and contest.votes > 0
   claim tells_of(result, tally, contest)
 
   error = counted(contest.votes, "vote")
@@ -195,7 +202,7 @@ fn contested(tally: Tally, contest: Contest) -> Verdict {
 
 fn describe_contest(tally: Tally, contest: Contest) -> Text {
   proved require is_contest(tally.count, contest)
-  claim names_both_sides(result, tally, contest)
+  claim states_contest(result, tally, contest)
 
   holder = rounds.contender(tally, contest.round, contest.holder).name
   rival = rounds.contender(tally, contest.round, contest.rival).name
