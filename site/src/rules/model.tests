@@ -46,6 +46,16 @@ pub fn undecided(method: Method, seats: Int, votes: [Int]) -> List<Size> {
   found
 }
 
+// The seats that each contender of one round has, however its ties are broken.
+pub fn sure_seats(method: Method, seats: Int, votes: [Int]) -> List<Int> {
+  var fewest = List.filled(votes.size, seats)
+  for won in outcomes(method, seats, votes) {
+    for at, own in won { fewest[at] = min(fewest[at], own) }
+  }
+
+  fewest
+}
+
 fn outcomes(method: Method, seats: Int, votes: [Int]) -> Set<List<Int>> {
   if seats == 0 { return Set.of([List.filled(votes.size, 0)]) }
   var found = Set<List<Int>>()
