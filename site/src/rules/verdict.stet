@@ -131,7 +131,7 @@ pub fn Verdict.new(tally: Tally) -> Verdict {
     result.headline.starts_with("Tie: {seats} await")
   }
 
-  // Nor is it while any votes are blank, and then no error is stated.
+  // With no tie, an unfinished count is only called provisional, so no error is stated.
   claim (result.firmness == :provisional) == (not tally.is_finished and tally.count.open() == 0)
   claim if result.firmness == :provisional { result == provisional }
 
@@ -239,6 +239,7 @@ fn describe_tie(tally: Tally, tie: Tie) -> Text {
     :within(bloc) => "Within {rounds.bloc_name(tally, bloc)}, "
   }
 
+  // These point the prover to the three parts that `reports` asks for.
   prove names_alliance(opening, tally, tie)
   prove names_contenders(names, tally, tie)
   prove are_tied_quotients(divisions, tally.count, tie)
