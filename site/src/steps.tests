@@ -1,7 +1,7 @@
 // Steps that the page tests share.
 import json
 import test_tabs { BrowserTab, css, open_tab }
-import ./rules/sheet { Alliance, Entry, Sheet }
+import ./rules/sheet { Alliance, CandidateEntry, Entry, Sheet }
 
 // Opens the page on a saved sheet. Each list is a name, its votes and its alliance.
 pub fn open_count(seats: Int, lists: [(Text, Int, Alliance?)]) -> BrowserTab {
@@ -12,10 +12,39 @@ pub fn open_count(seats: Int, lists: [(Text, Int, Alliance?)]) -> BrowserTab {
     color: 0x2668c5,
   })
 
+  open_sheet(Sheet { seats: "{seats}", entries })
+}
+
+pub fn open_sheet(sheet: Sheet) -> BrowserTab {
   tab = open_tab("/")
-  tab.store(:unsent, "sheet", json.encode(Sheet { seats: "{seats}", entries }))
+  tab.store(:unsent, "sheet", json.encode(sheet))
   tab.reload()
   tab
+}
+
+pub fn list_with(name: Str, candidates: [(Text, Int)], additional: Int) -> Entry {
+  Entry {
+    name,
+    color: 0x2668c5,
+    candidates: candidates.map(it => CandidateEntry { name: it.0, votes: "{it.1}" }),
+    additional_votes: "{additional}",
+  }
+}
+
+pub fn list_without(name: Str, votes: Int) -> Entry {
+  Entry { name, votes: "{votes}", color: 0x2668c5 }
+}
+
+// Nord has 3’000 votes and 3 seats, Ost has 2’000 and 2, and West has 700 and none.
+pub fn five_seats() -> Sheet {
+  Sheet {
+    seats: "5",
+    entries: [
+      list_with("Nord", [("Amstutz", 900), ("Berger", 700), ("Caduff", 550), ("Dubois", 547)], 303),
+      list_with("Ost", [("Egger", 800), ("Frei", 600), ("Graf", 450)], 150),
+      list_without("West", 700),
+    ],
+  }
 }
 
 pub fn legend(tab: BrowserTab) -> Text { tab.texts(css(".legend li")).join(", ") }

@@ -19,8 +19,46 @@ const new_colors: List<Color> = [
   0x7fb83a,
 ]
 
-pub data Entry { name: Text = "", votes: Text = "", alliance: Alliance? = none, color: Color }
+pub const max_candidates = 200
+
+pub data CandidateEntry { name: Text = "", votes: Text = "" }
+pub CandidateEntry is Json
+
+pub type CandidateEntries = List<CandidateEntry> where it.size <= max_candidates
+
+// A list is counted with `votes` until it has candidates, and then with theirs and the additional
+// votes. The figure that isn't counted is kept.
+pub data Entry {
+  name: Text = "",
+  votes: Text = "",
+  alliance: Alliance? = none,
+  color: Color,
+  candidates: CandidateEntries = [],
+  additional_votes: Text = "",
+}
+
 pub Entry is Json
+
+pub fn Entry.name_in(self, row: Size) -> Text { name_or(@name, "List {row + 1}") }
+
+pub fn CandidateEntry.name_in(self, row: Size) -> Text { name_or(@name, "Candidate {row + 1}") }
+
+fn name_or(typed: Str, stand_in: Str) -> Text {
+  name = unicode.trim(typed)
+  if name.is_empty() { stand_in } else { name }
+}
+
+// Whether any figure that's counted is blank.
+pub fn Entry.has_blank(self) -> Bool {
+  if @candidates.is_empty() { return @votes.is_blank() }
+  @additional_votes.is_blank() or @candidates.any(candidate => candidate.votes.is_blank())
+}
+
+// Has the list counted with these party votes, whatever its candidates had.
+pub fn Entry.override_votes(edit self, votes: Str) {
+  @votes = votes
+  @candidates = []
+}
 
 pub type Entries = List<Entry> where it.size <= max_lists
 
@@ -50,8 +88,7 @@ pub fn Sheet.add_list(edit self) {
 pub fn Sheet.name_of(self, row: Size) -> Text {
   require row < @entries.size
 
-  name = unicode.trim(@entries[row].name)
-  if name.is_empty() { "List {row + 1}" } else { name }
+  @entries[row].name_in(row)
 }
 
 pub fn Sheet.lists_in(self, alliance: Alliance) -> Int {

@@ -6,13 +6,24 @@ import ./outcomes { can_end_with }
 import ./quotient { Seats, Votes, max_lists, max_seats, max_votes }
 import ./sheet { Alliance, Color, Entry, Sheet, alliance_name }
 
+pub data Candidate { name: Text, votes: Votes }
+
 // A party's list. Its number is its row on the sheet, from 1.
-pub data Party { key number: Int, name: Text, color: Color, votes: Votes, alliance: Alliance? }
+pub data Party {
+  key number: Int,
+  name: Text,
+  color: Color,
+  votes: Votes,
+  alliance: Alliance?,
+  // They're in the order of entry. A list with no candidates has no additional votes either.
+  candidates: List<Candidate>,
+  additional_votes: Votes,
+}
 
 pub type Tally {
   pub readonly blocs: List<List<Party>>,
   pub readonly count: Count,
-  // Whether every list's votes are entered. The count takes a blank as 0.
+  // Whether all the votes that count are entered. The count takes a blank as 0.
   pub readonly is_finished: Bool,
 }
   claim @count.election.has_votes() and @count.election.seats > 0
@@ -26,16 +37,50 @@ pub type Tally {
   claim has_no_repeats(@blocs) and follows_alliances(@blocs)
 
 // Why a sheet can't be counted.
-pub type Obstacle = no_votes | no_seats | bad_seats | bad_votes(name: Text)
+pub type Obstacle =
+  | no_votes
+  | no_seats
+  | bad_seats
+  | bad_votes(name: Text)
+  | bad_candidate_votes(name: Text, candidate: Text)
+  | bad_additional_votes(name: Text)
+  | too_many_votes(name: Text)
 
 pub type Reading = counted(Tally) | stopped(Obstacle)
+
+// The figures that a list is counted with, as they were typed.
+pub spec fn counted_figures(entry: Entry) -> List<Text> {
+  if entry.candidates.is_empty() { return [entry.votes] }
+  entry.candidates.map(candidate => candidate.votes) + [entry.additional_votes]
+}
+
+// The sum of those figures, if they can all be read and it's within the limit.
+pub spec fn party_votes(entry: Entry) -> Int? {
+  if any text in counted_figures(entry) { read_votes(text) is none } { return none }
+  sum = counted_figures(entry).sum(text => read_votes(text) else 0)
+  if sum <= max_votes { sum } else { none }
+}
+
+// The party has just the entry's candidates, and is counted with their votes and the additional.
+pub spec fn has_candidates_of(entry: Entry, party: Party) -> Bool {
+  party.candidates.size == entry.candidates.size
+    and (every row, typed in entry.candidates {
+      party.candidates[row].name == typed.name_in(row)
+        and read_votes(typed.votes) == party.candidates[row].votes
+    })
+    and if not entry.candidates.is_empty() {
+      read_votes(entry.additional_votes) == party.additional_votes
+        and party.votes == party.candidates.sum(it => it.votes) + party.additional_votes
+    }
+}
 
 // The party has what was entered in the row that its number gives.
 pub spec fn is_entered(sheet: Sheet, party: Party) -> Bool {
   if not 1 <= party.number <= sheet.entries.size { return false }
   entry = sheet.entries[party.number - 1]
   party.name == sheet.name_of(party.number - 1)
-    and read_votes(entry.votes) == party.votes
+    and party_votes(entry) == party.votes
+    and has_candidates_of(entry, party)
     and party.color == entry.color
     and party.alliance == entry.alliance
 }
@@ -76,12 +121,12 @@ pub spec fn follows_alliances(blocs: [List<Party>]) -> Bool {
 }
 
 pub fn read_sheet(sheet: Sheet) -> Reading {
-  // The result is withheld if any figure can't be read, or nobody has a vote, and only then.
+  // The result is withheld just if a figure can't be read, a sum is too large or nobody has a vote.
   claim (result is :counted(_))
     == (not sheet.seats.is_blank()
       and read_seats(sheet.seats) is not none
-      and (every entry in sheet.entries { read_votes(entry.votes) is not none })
-      and any entry in sheet.entries { read_votes(entry.votes) != 0 })
+      and (every entry in sheet.entries { party_votes(entry) is not none })
+      and any entry in sheet.entries { party_votes(entry) != 0 })
   claim if result is :counted(tally) {
     tally.count.election.method == sheet.method
       and read_seats(sheet.seats) == tally.count.election.seats
@@ -89,7 +134,9 @@ pub fn read_sheet(sheet: Sheet) -> Reading {
         every party in members { is_entered(sheet, party) }
       })
       and has_every_row(tally.blocs, sheet.entries.size)
-      and tally.is_finished == every entry in sheet.entries { not entry.votes.is_blank() }
+      and tally.is_finished == every entry in sheet.entries {
+        every text in counted_figures(entry) { not text.is_blank() }
+      }
   }
 
   claim never panics
@@ -100,15 +147,8 @@ pub fn read_sheet(sheet: Sheet) -> Reading {
     invariant parties.size == row
     invariant every i, party in parties { party.number == i + 1 and is_entered(sheet, party) }
 
-    name = sheet.name_of(row)
-    votes = read_votes(entry.votes) else return :stopped(:bad_votes(name))
-    parties.push(Party {
-      number: row + 1,
-      name,
-      color: entry.color,
-      votes,
-      alliance: entry.alliance,
-    })
+    party = read_party(entry, row) catch obstacle { return :stopped(obstacle) }
+    parties.push(party)
   }
 
   if sheet.seats.is_blank() { return :stopped(:no_seats) }
@@ -120,8 +160,41 @@ pub fn read_sheet(sheet: Sheet) -> Reading {
   :counted(Tally {
     blocs,
     count: Count(Election { method: sheet.method, seats, blocs: votes }),
-    is_finished: not sheet.entries.any(entry => entry.votes.is_blank()),
+    is_finished: not sheet.entries.any(entry => entry.has_blank()),
   })
+}
+
+pub fn read_party(entry: Entry, row: Size) -> Party {
+  claim succeeds == (party_votes(entry) is not none)
+  claim if succeeds {
+    party_votes(entry) == result.votes and has_candidates_of(entry, result)
+  }
+
+  name = entry.name_in(row)
+  var candidates = List<Candidate>(), additional_votes: Votes = 0
+  for at, typed in entry.candidates {
+    own = read_votes(typed.votes) else fail Obstacle.bad_candidate_votes(name, typed.name_in(at))
+    candidates.push(Candidate { name: typed.name_in(at), votes: own })
+  }
+
+  votes = if candidates.is_empty() {
+    read_votes(entry.votes) else fail Obstacle.bad_votes(name)
+  } else {
+    additional_votes =
+      read_votes(entry.additional_votes) else fail Obstacle.bad_additional_votes(name)
+    sum = candidates.sum(candidate => Int(candidate.votes)) + additional_votes
+    Votes.of(sum) else fail Obstacle.too_many_votes(name)
+  }
+
+  Party {
+    number: row + 1,
+    name,
+    color: entry.color,
+    votes,
+    alliance: entry.alliance,
+    candidates,
+    additional_votes,
+  }
 }
 
 // A blank counts as no votes, so that the result can grow as the sheet is filled in.
@@ -199,11 +272,17 @@ pub fn Tally.total_votes(self) -> Int {
 }
 
 pub fn Obstacle.advice(self) -> Text {
+  limit = figures.whole(max_votes)
+  rule = "must be a whole number up to {limit}, with no point or comma. An apostrophe or a space can only mark thousands."
   match self {
     :no_votes => "Enter each list’s votes, and the seats appear here."
     :no_seats => "Enter the number of seats, and then each list’s votes."
     :bad_seats => "The seats must be a whole number from 1 to {max_seats}."
-    :bad_votes(name) => "The votes for {name} must be a whole number up to {figures.whole(max_votes)}, with no point or comma. An apostrophe or a space can only mark thousands."
+    :bad_votes(name) => "The votes for {name} {rule}"
+    :bad_candidate_votes(name, candidate) => "The votes for {candidate} ({name}) {rule}"
+    :bad_additional_votes(name) => "The additional votes for {name} {rule}"
+    :too_many_votes(name) =>
+      "The candidates’ votes and additional votes for {name} add up to more than {limit}."
   }
 }
 
@@ -215,7 +294,7 @@ pub fn warnings(sheet: Sheet) -> List<Text> {
   for row, entry in sheet.entries {
     name = sheet.name_of(row)
     name_key = unicode.name_key(name)
-    if entry.votes.is_blank() { blank.push(name) }
+    if entry.candidates.is_empty() and entry.votes.is_blank() { blank.push(name) }
     if names.has(name_key) { found.push("List {row + 1} repeats the name {name}.") }
     names.add(name_key)
     if alliance_names.get(name_key) is some(alliance) {
@@ -234,5 +313,52 @@ pub fn warnings(sheet: Sheet) -> List<Text> {
     )
   }
 
+  found + blank_candidates(sheet) + repeated_candidates(sheet)
+}
+
+fn blank_candidates(sheet: Sheet) -> List<Text> {
+  var found = List<Text>(), lack_additional = List<Text>()
+  for row, entry in sheet.entries {
+    if entry.candidates.is_empty() { continue }
+    var blank = List<Text>()
+    for at, candidate in entry.candidates {
+      if candidate.votes.is_blank() { blank.push(candidate.name_in(at)) }
+    }
+
+    name = sheet.name_of(row)
+    if not blank.is_empty() {
+      found.push(
+        "No votes are entered for {figures.listed(blank)} ({name}), so this result is provisional."
+      )
+    }
+
+    if entry.additional_votes.is_blank() { lack_additional.push(name) }
+  }
+
+  if not lack_additional.is_empty() {
+    found.push(
+      "No additional votes are entered for {figures.listed(lack_additional)}, so this result is provisional."
+    )
+  }
+
   found
+}
+
+data Namesakes { name: Text, places: List<Text> = [], is_typed: Bool = false }
+
+// Every list can have a nameless "Candidate 1", so a name only repeats if somebody typed it.
+fn repeated_candidates(sheet: Sheet) -> List<Text> {
+  var by_name = Map<Text, Namesakes>()
+  for row, entry in sheet.entries {
+    for at, candidate in entry.candidates {
+      name = candidate.name_in(at)
+      edit namesakes = by_name.get_or_insert(unicode.name_key(name), Namesakes { name })
+      namesakes.places.push("{sheet.name_of(row)}’s row {at + 1}")
+      if not candidate.name.is_blank() { namesakes.is_typed = true }
+    }
+  }
+
+  by_name.values()
+    .filter(it => it.is_typed and it.places.size > 1)
+    .map(it => "The name {it.name} is repeated, in {figures.listed(it.places)}.")
 }

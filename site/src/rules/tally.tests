@@ -1,3 +1,4 @@
+import ../steps { five_seats, list_with }
 import ./rounds
 
 fn sheet_of(votes: [Text], seats: Str = "5") -> Sheet {
@@ -82,4 +83,70 @@ test "just those lists are pointed out that have the name of an alliance in the 
   }
 
   expect warnings(sheet).filter(warning => warning.contains("same name")) == expected
+}
+
+fn counted_votes(sheet: Sheet) -> List<Int> {
+  :counted(tally) = read_sheet(sheet) else panic("the sheet wasn't counted")
+  tally.positions().map(at => Int(tally.count.election.votes(at)))
+}
+
+test "a list with candidates is counted with their votes and its additional votes alone" {
+  var sheet = five_seats()
+  sheet.entries[0].votes = each("", "9000", "4.50")
+  sheet.entries[2].additional_votes = each("", "9000", "4.50")
+  expect counted_votes(sheet) == [3000, 2000, 700]
+  expect read_sheet(sheet) is :counted(tally) and tally.is_finished
+  expect warnings(sheet).is_empty()
+}
+
+test "a blank among a list's figures counts as 0, and is pointed out" {
+  var sheet = five_seats()
+  sheet.entries[1].candidates[2].votes = ""
+  expect counted_votes(sheet) == [3000, 1550, 700]
+  expect read_sheet(sheet) is :counted(tally) and not tally.is_finished
+  expect warnings(sheet) == ["No votes are entered for Graf (Ost), so this result is provisional."]
+
+  sheet = five_seats()
+  sheet.entries[0].additional_votes = " "
+  expect counted_votes(sheet) == [2697, 2000, 700]
+  expect read_sheet(sheet) is :counted(other) and not other.is_finished
+  expect warnings(sheet)
+    == ["No additional votes are entered for Nord, so this result is provisional."]
+}
+
+test "an unreadable figure on a list withholds the result, and its place is named" {
+  slip = each("4.50", "-1", "4'21", "1000000000")
+  var sheet = five_seats()
+  sheet.entries[1].additional_votes = slip
+  expect read_sheet(sheet) is :stopped(:bad_additional_votes("Ost"))
+  sheet.entries[1].candidates[2].votes = slip
+  expect read_sheet(sheet) is :stopped(:bad_candidate_votes("Ost", "Graf"))
+  sheet.entries[1].candidates[2].name = " "
+  expect read_sheet(sheet) is :stopped(:bad_candidate_votes("Ost", "Candidate 3"))
+}
+
+test "a list's figures can add up to the limit, and no more" {
+  var sheet = Sheet { seats: "1", entries: [list_with("Nord", [("A", 999_999_990), ("B", 5)], 4)] }
+  expect counted_votes(sheet) == [999_999_999]
+  sheet.entries[0].additional_votes = "5"
+  expect read_sheet(sheet) is :stopped(:too_many_votes("Nord"))
+}
+
+expect read_sheet(Sheet {
+  seats: "1",
+  entries: [Entry { ..list_with("Nord", [("A", 0)], 0), votes: "9" }],
+}) is :stopped(:no_votes)
+
+test "a candidate's name is pointed out wherever it's repeated, but nameless ones aren't" {
+  var sheet = five_seats()
+  for row in 0..2 { sheet.entries[row].candidates[1].name = "" }
+  expect warnings(sheet).is_empty()
+  sheet.entries[0].candidates[3].name = "caduff "
+  sheet.entries[1].candidates[0].name = "AMSTUTZ"
+  sheet.entries[1].candidates[2].name = "Candidate 2"
+  expect warnings(sheet) == [
+    "The name Amstutz is repeated, in Nord’s row 1 and Ost’s row 1.",
+    "The name Candidate 2 is repeated, in Nord’s row 2, Ost’s row 2 and Ost’s row 3.",
+    "The name Caduff is repeated, in Nord’s row 3 and Nord’s row 4.",
+  ]
 }

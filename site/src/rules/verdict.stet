@@ -4,7 +4,7 @@ import ./count { Count, Election, total }
 import ./figures { counted, listed }
 import ./rounds
 import ./sheet { Sheet, alliance_name }
-import ./tally { Tally, read_sheet }
+import ./tally { Tally, counted_figures, read_sheet }
 import ./ties { Tie }
 
 pub type Firmness = tied | provisional | close | clear
@@ -168,7 +168,8 @@ pub fn Verdict.new(tally: Tally) -> Verdict {
 
 // Nobody is told that a sheet is close or clear while any of its votes are blank.
 pub proof fn unfinished_sheet_is_never_judged(sheet: Sheet, row: Size) {
-  require row < sheet.entries.size and sheet.entries[row].votes.is_blank()
+  require row < sheet.entries.size
+  require any text in counted_figures(sheet.entries[row]) { text.is_blank() }
   claim if read_sheet(sheet) is :counted(tally) and Verdict(tally) returns verdict {
     verdict.firmness is not (:close | :clear)
   }

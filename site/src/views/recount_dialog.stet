@@ -14,7 +14,7 @@ pub view RecountDialog(tally: Tally, trial: Trial, on.close) {
   votes = figures.whole(trial.votes + trial.change)
   amount =
     figures.counted(trial.change.abs(), if trial.change > 0 { "more vote" } else { "fewer vote" })
-  outcome = what_if(desk.current, it => it.entries[trial.row].votes = votes)
+  outcome = what_if(desk.current, it => it.entries[trial.row].override_votes(votes))
 
   <dialog.Dialog aria-labelledby="recount-title" on.close={on.close()}>
     <div class="stack">

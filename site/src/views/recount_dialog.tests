@@ -1,5 +1,5 @@
 import test_tabs { css, open_tab }
-import ../steps { example_seats, legend, open_count }
+import ../steps { example_seats, five_seats, legend, open_count, open_sheet }
 
 with test_tabs
 
@@ -34,4 +34,17 @@ test "a trial ends if another tab removes its list" {
   first.click("Try −203 for SVP")
   second.click("Remove list 7")
   expect first.count(css("dialog")) == 0 and first.count(css(".legend li")) == 6
+}
+
+test "a trial changes the party votes of a list with candidates, and names none of them" {
+  tab = open_sheet(five_seats())
+  tab.click("Try +1’001 for Ost")
+  expect tab.has_text(css("dialog"), "Counted again with 3’001 in place of 2’000.")
+  expect tab.texts(css("dialog li")) == ["Nord 3 → 2", "Ost 2 → 3"]
+  expect not tab.has_text(css("dialog"), "Graf")
+  tab.press("escape")
+
+  // This is more than its additional votes.
+  tab.click("Try −500 for Ost")
+  expect tab.texts(css("dialog li")) == ["Nord 3 → 3 or 4", "Ost 2 → 1 or 2"]
 }
