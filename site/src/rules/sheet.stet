@@ -48,6 +48,13 @@ fn name_or(typed: Str, stand_in: Str) -> Text {
   if name.is_empty() { stand_in } else { name }
 }
 
+// How many more candidates the list can take.
+pub fn Entry.room(self) -> Int { max_candidates - @candidates.size }
+
+pub fn Entry.add_candidate(edit self) {
+  if @room() > 0 { @candidates.push(CandidateEntry {}) }
+}
+
 // Whether any figure that's counted is blank.
 pub fn Entry.has_blank(self) -> Bool {
   if @candidates.is_empty() { return @votes.is_blank() }

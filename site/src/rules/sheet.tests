@@ -17,3 +17,9 @@ test "the alliances in use are offered, and the first free one" {
   sheet.entries[1].alliance = 3
   expect sheet.alliance_choices().map(letter) == ['A', 'B', 'D']
 }
+
+test "a full list takes no more candidates" {
+  var entry = Entry { color: 0 }
+  for _ in 0..210 { entry.add_candidate() }
+  expect entry.candidates.size == 200
+}

@@ -10,6 +10,8 @@
 
 .entry input, .entry select { width: 100%; min-width: 0; padding-left: 0.5rem }
 .entry .votes { padding-right: 0.5rem; text-align: right }
+.entry .votes[readonly] { background: var(--muted); font-weight: 600 }
+.entry .votes[readonly]:not([aria-invalid="true"]) { border-color: transparent }
 .entry button { width: 1.6rem; min-width: 0; color: var(--muted-foreground) }
 .list-number { color: var(--muted-foreground); font-size: 0.8rem }
 

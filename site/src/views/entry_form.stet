@@ -1,8 +1,10 @@
 import icons { Icon }
 import ../desk
-import ../rules/quotient { Method }
+import ../rules/figures
+import ../rules/quotient { Method, Votes }
 import ../rules/sheet { Color, Entry, letter }
-import ../rules/tally { read_seats, read_votes }
+import ../rules/tally { read_party, read_seats }
+import ./candidate_form { CandidateForm }
 
 table about(method: Method) -> Str {
   :hagenbach_bischoff    => "Divides by 1, 2, 3… It’s the usual Swiss method, and gives the same seats as D’Hondt."
@@ -60,6 +62,7 @@ pub view EntryForm() {
     </button>
     <p class="note">
       "Enter each list’s party votes, which are its candidates’ votes plus its additional votes. "
+      "Or enter those under Candidates, to see who is elected. "
       "Lists with the same letter are allied. No quorum is applied, so leave out any list that missed yours."
     </p>
   </section>
@@ -67,6 +70,9 @@ pub view EntryForm() {
 
 view EntryRow(row: Size, entry: Entry) {
   live number = row + 1
+  live has_candidates = not entry.candidates.is_empty()
+  live votes: Votes? = some(read_party(entry, row).votes) catch _ { none }
+  live sum = @votes.map(it => figures.whole(it)) else "?"
 
   fn pick_color(text: Str) {
     digits = text.strip_prefix("#") else return
@@ -98,10 +104,11 @@ view EntryRow(row: Size, entry: Entry) {
     <input
       class="votes"
       aria-label="Votes for list {@number}"
-      aria-invalid={read_votes(entry.votes) is none}
+      aria-invalid={@votes is none}
+      readonly={@has_candidates}
       inputmode="numeric"
       autocomplete="off"
-      value={entry.votes}
+      value={if @has_candidates { @sum } else { entry.votes }}
       on.input={desk.type_in("votes {row}", it => it.entries[row].votes = value)}
     />
     <select
@@ -126,4 +133,5 @@ view EntryRow(row: Size, entry: Entry) {
       <Icon name={icons.x}/>
     </button>
   </div>
+  <CandidateForm row={row} entry={entry} has_mistake={@has_candidates and @votes is none}/>
 }
