@@ -4,9 +4,11 @@ import ../desk
 import ../rules/figures
 import ../rules/sheet { CandidateEntry, Entry }
 import ../rules/tally { read_votes }
+import ./paste_dialog { PasteDialog }
 
 pub view CandidateForm(row: Size, entry: Entry, has_mistake: Bool) {
   var is_open = false
+  var is_pasting = false
   live list = row + 1
   live size = entry.candidates.size
 
@@ -63,9 +65,13 @@ pub view CandidateForm(row: Size, entry: Entry, has_mistake: Bool) {
         >
           <Icon name={icons.plus}/>"Add a candidate"
         </button>
+        <button class="small" aria-label="Paste candidates into list {@list}" on.click={@is_pasting = true}>
+          <Icon name={icons.clipboard_paste}/>"Paste…"
+        </button>
       </div>
     </div>
   }
+  if @is_pasting { <PasteDialog row={row} entry={entry} on.close={@is_pasting = false}/> }
 }
 
 // Enter goes from a name to its votes, and from there down the column of figures.
