@@ -9,6 +9,7 @@ import ./rules/seating
 import ./rules/tally { Tally }
 import ./sharing { LinkQuestion }
 import ./views/chamber { Chamber }
+import ./views/elected { Elected }
 import ./views/entry_form { EntryForm }
 import ./views/every_quotient { EveryQuotient }
 import ./views/margins { Margins }
@@ -60,6 +61,7 @@ view Results(tally: Tally) {
     <Chamber tally={tally} lit={@lit}/>
     <RankedQuotients tally={tally} on.point={@pointed = value}/>
   </div>
+  if tally.has_candidates() { <Elected tally={tally}/> }
   <Margins tally={tally}/>
   <EveryQuotient tally={tally}/>
   <footer class="signatures">

@@ -2,6 +2,7 @@
 import json
 import test_tabs { BrowserTab, css, open_tab }
 import ./rules/sheet { Alliance, CandidateEntry, Entry, Sheet }
+import ./rules/tally { Tally, read_sheet }
 
 // Opens the page on a saved sheet. Each list is a name, its votes and its alliance.
 pub fn open_count(seats: Int, lists: [(Text, Int, Alliance?)]) -> BrowserTab {
@@ -45,6 +46,22 @@ pub fn five_seats() -> Sheet {
       list_without("West", 700),
     ],
   }
+}
+
+// Nord and Ost tie for a seat, and Frei and Graf are level for it.
+pub fn four_seats() -> Sheet {
+  Sheet {
+    seats: "4",
+    entries: [
+      list_with("Nord", [("Amstutz", 200), ("Berger", 200), ("Caduff", 120), ("Dubois", 50)], 30),
+      list_with("Ost", [("Egger", 180), ("Frei", 100), ("Graf", 100)], 20),
+    ],
+  }
+}
+
+pub fn tally_of(sheet: Sheet) -> Tally {
+  :counted(counted_sheet) = read_sheet(sheet) else panic("the sheet wasn't counted")
+  counted_sheet
 }
 
 pub fn legend(tab: BrowserTab) -> Text { tab.texts(css(".legend li")).join(", ") }

@@ -2,6 +2,7 @@
 // and follows every way in which each tie could be broken.
 import ./count { Bloc, Election, Position }
 import ./quotient { Method, Votes }
+import ./sheet { Alliance, CandidateEntry, Entry, Sheet }
 
 // Small numbers make ties common.
 type FewVotes = Int where 0 <= it <= 12
@@ -79,4 +80,79 @@ fn score(method: Method, votes: Int, held: Int) -> Int {
   if method == :hagenbach_bischoff { return votes * scale / (held + 1) }
   if method == :modified_sainte_lague and held == 0 { return votes * scale * 5 / 7 }
   votes * scale / (2 * held + 1)
+}
+
+// These few amounts make equal votes common, and leads of 6 and 7 too.
+table Amount | votes: Int { zero | 0; one | 1; six | 6; seven | 7; twelve | 12 }
+type FewCandidates = List<Amount> where it.size <= 4
+type FewAlliances = Int where 0 <= it <= 1
+
+// `others` is the additional votes, or all the votes of a list without candidates.
+data SmallList { candidates: FewCandidates, others: Amount, alliance: FewAlliances? }
+type SmallLists = List<SmallList> where 1 <= it.size <= 4
+
+pub data SmallSheet { method: Method, seats: FewSeats, lists: SmallLists }
+
+fn SmallList.total(self) -> Int { @candidates.sum(it => it.votes) + @others.votes }
+
+pub fn SmallSheet.has_votes(self) -> Bool { @lists.any(list => list.total() > 0) }
+
+pub fn SmallSheet.candidate_votes(self, row: Int) -> List<Int> {
+  @lists[row].candidates.map(it => it.votes)
+}
+
+// The lists are L0, L1 and so on, and the second candidate of L0 is C01.
+pub fn SmallSheet.sheet(self) -> Sheet {
+  var entries = List<Entry>()
+  for row, list in @lists {
+    votes = @candidate_votes(row)
+    entries.push(Entry {
+      name: "L{row}",
+      votes: "{list.others.votes}",
+      alliance: list.alliance.map(it => Alliance(it)),
+      color: 0,
+      candidates: List.filled_by(votes.size, at => CandidateEntry { name: "C{row}{at}", votes: "{votes[at]}" }),
+      additional_votes: "{list.others.votes}",
+    })
+  }
+
+  Sheet { seats: "{@seats}", method: @method, entries }
+}
+
+// The fewest and the most seats that the list in this row can end up with.
+pub fn SmallSheet.seat_range(self, row: Int) -> (Int, Int) {
+  var blocs = List.filled(2 + @lists.size, Bloc([])), at = Position { bloc: 0, member: 0 }
+  for i, list in @lists {
+    bloc = list.alliance.map(it => Int(it)) else (2 + i)
+    if i == row { at = Position { bloc, member: blocs[bloc].size } }
+    blocs[bloc].push(list.total())
+  }
+
+  seat_range(Election { method: @method, seats: @seats, blocs }, at)
+}
+
+// Each set of candidates that can be left once the seats have gone, one at a time, to any of those
+// with the most votes.
+fn left_over(votes: [Int], seats: Int) -> List<List<Int>> {
+  if seats == 0 { return [List.filled_by(votes.size, at => Int(at))] }
+  var found = List<List<Int>>()
+  for waiting in left_over(votes, seats - 1) {
+    if waiting.is_empty() { found.push([]) }
+    for next in waiting {
+      if waiting.all(other => votes[other] <= votes[next]) { found.push(waiting.filter(it => it != next)) }
+    }
+  }
+
+  found
+}
+
+pub fn plain_standings(small: SmallSheet, row: Int) -> List<Text> {
+  (fewest, most) = small.seat_range(row)
+  votes = small.candidate_votes(row)
+  var ways = List<List<Int>>()
+  for seats in fewest..=most { ways.append(left_over(votes, seats)) }
+  List<Text>.filled_by(votes.size, at => {
+    misses = ways.count(left => left.has(at))
+    if misses == 0 { "elected" } else if misses == ways.size { "substitute" } else { "awaits a tie-break" }
+  })
 }

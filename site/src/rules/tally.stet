@@ -252,6 +252,10 @@ pub fn Tally.party(self, at: Position) -> read Party { @blocs[at.bloc][at.member
 
 pub fn Tally.positions(self) -> List<Position> { @count.election.positions() }
 
+pub fn Tally.has_candidates(self) -> Bool {
+  @blocs.any(members => members.any(party => not party.candidates.is_empty()))
+}
+
 pub fn Tally.seats_text(self, at: Position) -> Text {
   require @count.election.has(at)
   spec sure = @count.seats(at)

@@ -1,4 +1,4 @@
-import ../steps { five_seats, list_with }
+import ../steps { five_seats, list_with, tally_of }
 import ./rounds
 
 fn sheet_of(votes: [Text], seats: Str = "5") -> Sheet {
@@ -86,7 +86,7 @@ test "just those lists are pointed out that have the name of an alliance in the 
 }
 
 fn counted_votes(sheet: Sheet) -> List<Int> {
-  :counted(tally) = read_sheet(sheet) else panic("the sheet wasn't counted")
+  tally = tally_of(sheet)
   tally.positions().map(at => Int(tally.count.election.votes(at)))
 }
 

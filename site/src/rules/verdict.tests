@@ -1,7 +1,7 @@
+import ../steps { tally_of }
 import ./model { SmallElection, seat_range, sure_seats, undecided }
 import ./quotient { Method }
 import ./sheet { Alliance, Entry, Sheet }
-import ./tally { read_sheet }
 
 // The lists' names have no digits, so that every number in a verdict is an amount of votes.
 const list_names: List<List<Text>> = [
@@ -23,11 +23,6 @@ fn sheet_of(small: SmallElection) -> Sheet {
   }
 
   Sheet { seats: "{small.seats}", method: small.method, entries }
-}
-
-fn tally_of(sheet: Sheet) -> Tally {
-  :counted(counted_sheet) = read_sheet(sheet) else panic("the sheet wasn't counted")
-  counted_sheet
 }
 
 test "fewer votes than the verdict speaks of can go to the wrong list, and no seat moves" (

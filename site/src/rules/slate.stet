@@ -1,0 +1,122 @@
+// Gives a list's seats to its candidates.
+import ./count { Election, Position }
+import ./outcomes { can_end_with }
+import ./quotient { Seats, Votes }
+import ./tally { Candidate, Party, Tally }
+
+pub table Standing | title: Str {
+  elected          | "elected"
+  awaiting         | "awaits a tie-break"
+  substitute       | "substitute"
+}
+
+// A candidate's result. The row is the one that they were entered in, from 0.
+pub data Place { key row: Size, name: Text, votes: Votes, rank: Int, standing: Standing }
+
+// A list's result. It's sure of its seats, and if it's tied it may get one more.
+pub type Slate {
+  pub readonly party: Party,
+  pub readonly seats: Seats,
+  pub readonly is_tied: Bool,
+  pub readonly places: List<Place>,
+}
+  // Each candidate has one place, in the order of entry.
+  claim @places.size == @party.candidates.size
+  claim every row, place in @places { place == place_of(@party.candidates, row, @seats, @is_tied) }
+
+// A way of breaking the ties between candidates. Of two with equal votes, the lower lot is ahead.
+pub spec data Lots { drawn: List<Int> }
+
+pub spec fn ahead_of(candidates: [Candidate], lots: Lots, row: Size) -> Int {
+  require lots.drawn.size == candidates.size and row < candidates.size
+
+  own = candidates[row].votes
+  range_list(0, candidates.size).count(i => {
+    candidates[i].votes > own or (candidates[i].votes == own and lots.drawn[i] < lots.drawn[row])
+  })
+}
+
+// With some draw of distinct lots, the candidate is, or isn't, among the first `seats` on the list.
+pub spec fn can_be_drawn(candidates: [Candidate], row: Size, seats: Int, is_seated: Bool) -> Bool {
+  row < candidates.size and any lots: Lots {
+    lots.drawn.size == candidates.size
+      and lots.drawn.all_distinct(lot => lot)
+      and (ahead_of(candidates, lots, row) < seats) == is_seated
+  }
+}
+
+// Some way of breaking all the ties, between lists and between candidates, gives the candidate a
+// seat, or leaves them without one. It's defined from the votes alone.
+pub spec fn can_fare(tally: Tally, at: Position, row: Size, is_seated: Bool) -> Bool {
+  require tally.count.election.has(at)
+
+  any seats: Int {
+    can_end_with(tally.count.election, at, seats)
+      and can_be_drawn(tally.party(at).candidates, row, seats, is_seated)
+  }
+}
+
+pub fn Slate.new(tally: Tally, at: Position) -> Slate {
+  require tally.count.election.has(at)
+  claim result.party == tally.party(at)
+  claim result.seats == tally.count.seats(at) and result.is_tied == tally.count.is_tied(at)
+  claim every row, place in result.places {
+    (place.standing == :elected) == not can_fare(tally, at, row, false)
+      and (place.standing == :substitute) == not can_fare(tally, at, row, true)
+  }
+
+  claim never panics
+  claim terminates
+
+  party = tally.party(at)
+  (seats, is_tied) = (tally.count.seats(at), tally.count.is_tied(at))
+  places =
+    List.filled_by(party.candidates.size, row => place_of(party.candidates, row, seats, is_tied))
+  Slate { party, seats, is_tied, places }
+}
+
+pub fn place_of(candidates: [Candidate], row: Size, seats: Seats, is_tied: Bool) -> Place {
+  require row < candidates.size
+
+  own = candidates[row]
+
+  // Tie-breaks can put the candidate anywhere from the first of these positions to the last.
+  first = candidates.count(other => other.votes > own.votes) + 1
+  last = candidates.count(other => other.votes >= own.votes)
+  most_seats = if is_tied { seats + 1 } else { Int(seats) }
+  standing: Standing = if last <= seats {
+    :elected
+  } else if first > most_seats {
+    :substitute
+  } else {
+    :awaiting
+  }
+
+  Place { row, name: own.name, votes: own.votes, rank: first, standing }
+}
+
+// The order of entry never decides a standing or a rank.
+pub proof fn order_decides_nothing(
+  entered: [Candidate],
+  reordered: [Candidate],
+  row: Size,
+  new_row: Size,
+  seats: Seats,
+  is_tied: Bool,
+) {
+  require is_permutation(entered, reordered)
+  require row < entered.size and new_row < reordered.size
+  require entered[row].votes == reordered[new_row].votes
+
+  spec before = place_of(entered, row, seats, is_tied)
+  spec after = place_of(reordered, new_row, seats, is_tied)
+  claim before.standing == after.standing and before.rank == after.rank
+}
+
+// The most votes come first, and equal votes stay in the order of entry.
+pub fn Slate.ranked(self) -> List<Place> {
+  claim is_permutation(result, @places)
+  claim every i in 1..result.size { result[i - 1].votes >= result[i].votes }
+
+  @places.sorted_by(place => -Int(place.votes))
+}

@@ -1,0 +1,56 @@
+import test_tabs { BrowserTab, css, open_tab }
+import ../steps { five_seats, four_seats, legend, open_sheet, rows }
+
+with test_tabs
+
+test "each list's candidates are shown with their rank, votes and standing" {
+  var sheet = five_seats()
+  sheet.entries[0].candidates.swap(0, 3)
+  tab = open_sheet(sheet)
+  expect tab.texts(css(".slate h3")) == ["Nord · 3 seats", "Ost · 2 seats"]
+  expect tab.texts(css(".slate p")) == [
+    "2’697 for candidates + 303 additional = 3’000 party votes",
+    "1’850 for candidates + 150 additional = 2’000 party votes",
+  ]
+  expect rows(tab, ".slate-1") == [
+    "1 | Amstutz | 900 | elected",
+    "2 | Berger | 700 | elected",
+    "3 | Caduff | 550 | elected",
+    "4 | Dubois | 547 | substitute",
+  ]
+  expect rows(tab, ".slate-2")
+    == ["1 | Egger | 800 | elected", "2 | Frei | 600 | elected", "3 | Graf | 450 | substitute"]
+}
+
+test "candidates who are level for a seat share a rank and await a tie-break, in either order" {
+  var sheet = five_seats()
+  sheet.entries[0].candidates[3].votes = "550"
+  sheet.entries[0].additional_votes = "300"
+  if each(false, true) { sheet.entries[0].candidates.swap(2, 3) }
+  tab = open_sheet(sheet)
+  expect rows(tab, ".slate-1")[2..].sorted()
+    == ["3 | Caduff | 550 | awaits a tie-break", "3 | Dubois | 550 | awaits a tie-break"]
+}
+
+test "standings follow a seat from one list to another" {
+  tab = open_sheet(five_seats())
+  tab.click("Candidates of list 2")
+  tab.type("Additional votes for list 2", "1151")
+  expect rows(tab, ".slate-1")[2] == "3 | Caduff | 550 | substitute"
+  expect rows(tab, ".slate-2")[2] == "3 | Graf | 450 | elected"
+  tab.type("Additional votes for list 2", "1150")
+  expect tab.texts(css(".slate h3")) == ["Nord · 2 or 3 seats", "Ost · 2 or 3 seats"]
+  expect rows(tab, ".slate-1")[2..]
+    == ["3 | Caduff | 550 | awaits a tie-break", "4 | Dubois | 547 | substitute"]
+  expect rows(tab, ".slate-2")[2] == "3 | Graf | 450 | awaits a tie-break"
+}
+
+test "nobody is said to be elected until a list has candidates" {
+  tab = open_tab("/")
+  expect not tab.is_visible("Who is elected")
+  tab.click("Candidates of list 3")
+  tab.click("Add a candidate to list 3")
+  tab.type("Additional votes for list 3", "1210")
+  expect tab.is_visible("Who is elected") and tab.texts(css(".slate h3")) == ["GLP · 1 seat"]
+  expect rows(tab, ".slate") == ["1 | Candidate 1 | 0 | elected"]
+}
