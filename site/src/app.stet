@@ -4,6 +4,7 @@ import widgets/dialog
 import widgets/toasts
 import widgets/tooltips
 import ./desk
+import ./rules/council { Council }
 import ./rules/count { Round }
 import ./rules/seating
 import ./rules/tally { Tally }
@@ -55,13 +56,14 @@ view Results(tally: Tally) {
   // The round and the contender whose quotient the pointer is on.
   var pointed: (Round, Size)? = none
   live lit = @pointed.map(((round, contender)) => seating.seats_won(tally.count, round, contender))
+  live council = Council(tally)
 
-  <Summary tally={tally}/>
+  <Summary council={@council}/>
   <div class="side-by-side">
     <Chamber tally={tally} lit={@lit}/>
     <RankedQuotients tally={tally} on.point={@pointed = value}/>
   </div>
-  if tally.has_candidates() { <Elected tally={tally}/> }
+  if tally.has_candidates() { <Elected council={@council}/> }
   <Margins tally={tally}/>
   <EveryQuotient tally={tally}/>
   <footer class="signatures">

@@ -120,3 +120,11 @@ pub fn Slate.ranked(self) -> List<Place> {
 
   @places.sorted_by(place => -Int(place.votes))
 }
+
+pub fn Slate.elected(self) -> Int { @places.count(place => place.standing == :elected) }
+
+// Of the seats that the list is sure of, those that it has candidates for.
+pub fn Slate.filled(self) -> Int { min(Int(@seats), Int(@places.size)) }
+
+// A list that's entered without candidates is taken to have enough.
+pub fn Slate.vacant(self) -> Int { if @places.is_empty() { 0 } else { @seats - @filled() } }

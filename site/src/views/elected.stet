@@ -1,18 +1,21 @@
 import fields
 import extra/data_table
+import ../rules/council { Council }
 import ../rules/figures
 import ../rules/slate { Slate, Standing }
-import ../rules/tally { Tally }
 import ./paint { Name }
 import ./tables { one_page }
 
-pub view Elected(tally: Tally) {
+pub view Elected(council: Council) {
+  tally = council.tally
+
   <section class="part" aria-labelledby="elected-title">
     <h2 id="elected-title">"Who is elected"</h2>
+    <p class="account">{council.line()}</p>
     <div class="slates">
-      for at in tally.positions() key tally.party(at).number {
+      for i, at in tally.positions() key tally.party(at).number {
         if tally.party(at).candidates.is_empty() { continue }
-        <SlateTable slate={Slate(tally, at)} seats={tally.seats_text(at)}/>
+        <SlateTable slate={council.slates[i]} seats={tally.seats_text(at)}/>
       }
     </div>
   </section>

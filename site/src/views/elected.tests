@@ -1,5 +1,5 @@
-import test_tabs { BrowserTab, css, open_tab }
-import ../steps { five_seats, four_seats, legend, open_sheet, rows }
+import test_tabs { css, open_tab }
+import ../steps { five_seats, legend, list_with, open_sheet, rows }
 
 with test_tabs
 
@@ -30,6 +30,8 @@ test "candidates who are level for a seat share a rank and await a tie-break, in
   tab = open_sheet(sheet)
   expect rows(tab, ".slate-1")[2..].sorted()
     == ["3 | Caduff | 550 | awaits a tie-break", "3 | Dubois | 550 | awaits a tie-break"]
+  expect tab.texts(css(".account"))
+    == ["4 elected + 1 awaiting a tie-break + 0 vacant + 0 on lists without candidates = 5 seats"]
 }
 
 test "standings follow a seat from one list to another" {
@@ -53,4 +55,19 @@ test "nobody is said to be elected until a list has candidates" {
   tab.type("Additional votes for list 3", "1210")
   expect tab.is_visible("Who is elected") and tab.texts(css(".slate h3")) == ["GLP · 1 seat"]
   expect rows(tab, ".slate") == ["1 | Candidate 1 | 0 | elected"]
+}
+
+test "a seat that a list can't fill is vacant, and doesn't pass to its ally" {
+  var sheet = five_seats()
+  sheet.entries[0] = list_with("Nord", [("Amstutz", 2500), ("Berger", 0)], 500)
+  sheet.entries[1].override_votes("2000")
+  for row in [0, 2] { sheet.entries[row].alliance = 0 }
+  tab = open_sheet(sheet)
+  expect legend(tab) == "Nord 3, West 0, Ost 2"
+  expect rows(tab, ".slate") == ["1 | Amstutz | 2’500 | elected", "2 | Berger | 0 | elected"]
+  expect tab.texts(css(".warning li"))
+    == ["1 of Nord’s seats is vacant, since it has too few candidates."]
+  expect tab.texts(css(".account"))
+    == ["2 elected + 0 awaiting a tie-break + 1 vacant + 2 on lists without candidates = 5 seats"]
+  expect tab.count(css(".verdict")) == 1
 }

@@ -1,13 +1,15 @@
 import icons { Icon }
 import ../desk
+import ../rules/council { Council }
 import ../rules/figures
-import ../rules/tally { Tally, warnings }
+import ../rules/tally { warnings }
 import ../rules/verdict { Verdict }
 
-pub view Summary(tally: Tally) {
+pub view Summary(council: Council) {
+  tally = council.tally
   election = tally.count.election
   verdict = Verdict(tally)
-  slips = warnings(desk.current)
+  slips = warnings(desk.current) + council.vacancy_warnings()
 
   <section class="part" aria-labelledby="result-title">
     <hgroup>
