@@ -17,6 +17,8 @@ const provisional = Verdict {
   details: ["Enter 0 for a list with no votes, or remove its row."],
 }
 
+pub const tie_advice = "This page doesn’t break ties. Your election law says how, often by drawing lots."
+
 // An error is small if it's within 0.1% of the votes, or if three ballots on the wrong pile could
 // cause it. A ballot has a vote for each seat, which one list would then lose and another gain.
 pub spec fn is_small(election: Election, error: Int) -> Bool {
@@ -181,6 +183,7 @@ fn contested(tally: Tally, contest: Contest) -> Verdict {
 
   error = counted(contest.votes, "vote")
   misplaced = counted(contest.votes.ceil_div(2), "such vote")
+  stake = if tally.has_candidates() { "the lists’ seats" } else { "the result" }
   details: List<Text> = [
     describe_contest(tally, contest),
     "No smaller error moves a seat, however it’s spread over the lists.",
@@ -189,13 +192,13 @@ fn contested(tally: Tally, contest: Contest) -> Verdict {
   if contest.votes <= small_error(tally) {
     Verdict {
       firmness: :close,
-      headline: "Close: an error of {error} could change the result.",
+      headline: "Close: an error of {error} could change {stake}.",
       details,
     }
   } else {
     Verdict {
       firmness: :clear,
-      headline: "Clear: it takes an error of {error} to change the result.",
+      headline: "Clear: it takes an error of {error} to change {stake}.",
       details,
     }
   }
@@ -220,7 +223,7 @@ fn tied(tally: Tally) -> Verdict {
 
   open = tally.count.open()
   var details = ties.all(tally.count).map(tie => describe_tie(tally, tie))
-  details.push("This page doesn’t break ties. Your election law says how, often by drawing lots.")
+  details.push(tie_advice)
   verb = if open == 1 { "awaits" } else { "await" }
   Verdict { firmness: :tied, headline: "Tie: {counted(open, "seat")} {verb} a tie-break.", details }
 }

@@ -65,13 +65,19 @@ pub view CandidateForm(row: Size, entry: Entry, has_mistake: Bool) {
         >
           <Icon name={icons.plus}/>"Add a candidate"
         </button>
-        <button class="small" aria-label="Paste candidates into list {@list}" on.click={@is_pasting = true}>
+        <button
+          class="small"
+          aria-label="Paste candidates into list {@list}"
+          on.click={@is_pasting = true}
+        >
           <Icon name={icons.clipboard_paste}/>"Paste…"
         </button>
       </div>
     </div>
   }
-  if @is_pasting { <PasteDialog row={row} entry={entry} on.close={@is_pasting = false}/> }
+  if @is_pasting {
+    <PasteDialog row={row} entry={entry} on.close={@is_pasting = false}/>
+  }
 }
 
 // Enter goes from a name to its votes, and from there down the column of figures.

@@ -2,13 +2,13 @@ import icons { Icon }
 import ../desk
 import ../rules/council { Council }
 import ../rules/figures
+import ../rules/second_verdict
 import ../rules/tally { warnings }
 import ../rules/verdict { Verdict }
 
 pub view Summary(council: Council) {
   tally = council.tally
   election = tally.count.election
-  verdict = Verdict(tally)
   slips = warnings(desk.current) + council.vacancy_warnings()
 
   <section class="part" aria-labelledby="result-title">
@@ -25,15 +25,20 @@ pub view Summary(council: Council) {
         for slip in slips { <li>{slip}</li> }
       </ul>
     }
-    <div class="verdict is-{verdict.firmness.name}" role="status">
-      match verdict.firmness {
-        :tied => <Icon name={icons.scale}/>
-        :provisional => <Icon name={icons.circle_dashed}/>
-        :close => <Icon name={icons.triangle_alert}/>
-        :clear => <Icon name={icons.circle_check}/>
-      }
-      <strong>{verdict.headline}</strong>
-      <p>{verdict.details.join(" ")}</p>
-    </div>
+    <VerdictBox verdict={Verdict(tally)}/>
+    if second_verdict.of(council) is some(second) { <VerdictBox verdict={second}/> }
   </section>
+}
+
+view VerdictBox(verdict: Verdict) {
+  <div class="verdict is-{verdict.firmness.name}" role="status">
+    match verdict.firmness {
+      :tied => <Icon name={icons.scale}/>
+      :provisional => <Icon name={icons.circle_dashed}/>
+      :close => <Icon name={icons.triangle_alert}/>
+      :clear => <Icon name={icons.circle_check}/>
+    }
+    <strong>{verdict.headline}</strong>
+    <p>{verdict.details.join(" ")}</p>
+  </div>
 }
