@@ -84,6 +84,9 @@ pub view Margins(tally: Tally) {
       "a seat outright, and a loss either costs one or leaves it to a tie-break. Margins of up to "
       "{figures.counted(@small, "vote")} are marked as close. That’s 0.1% of the votes, or three "
       "ballots on the wrong pile if that’s more."
+      if tally.has_candidates() {
+        " A gain is won by adding it to the list’s additional votes, or to any of its candidates."
+      }
     </p>
   </section>
   if @tried is some((seen, trial)) and seen == tally {

@@ -1,5 +1,5 @@
 import test_tabs { css, open_tab }
-import ../steps { legend, open_count, rows }
+import ../steps { five_seats, legend, open_count, open_sheet, rows }
 
 with test_tabs
 
@@ -41,4 +41,19 @@ test "a margin that doesn't exist is explained" {
     "Nord | 999’999’999 | 100.0% | 1 | −999’999’999 | has all",
     "Süd | 0 | 0.0% | 0 | has none | out of reach",
   ]
+}
+
+test "a gain is won in the additional votes or by any candidate, and one vote less doesn't win it" {
+  tab = open_sheet(five_seats())
+  expect tab.is_visible("Try +1’001 for Ost") and not tab.has_text(css(".margins"), "Graf")
+  (field, votes): (Text, Int) = each(
+    ("Additional votes for list 2", 150),
+    ("Votes for candidate 1 of list 2", 800),
+    ("Votes for candidate 3 of list 2", 450),
+  )
+  tab.click("Candidates of list 2")
+  tab.type(field, "{votes + 1001}")
+  expect legend(tab) == "Nord 2, Ost 3, West 0"
+  tab.type(field, "{votes + 1000}")
+  expect legend(tab) == "Nord 2 or 3, Ost 2 or 3, West 0"
 }
