@@ -185,3 +185,10 @@ test "random clicks and typing never break the page" {
   tab.click("Swiss worksheet")
   tab.run_random_steps(150)
 }
+
+test "an example shows who is elected" {
+  tab = open_tab("/")
+  for button in ["Examples", "A council with candidates"] { tab.click(button) }
+  expect legend(tab) == "SP 2, Grüne 1, Mitte 1, SVP 3"
+  expect tab.is_visible("Close: Ladina Caduff leads Reto Berger by 4 votes for SP’s last seat.")
+}

@@ -1,11 +1,12 @@
 // Made-up elections, for trying the page.
 import ./rules/figures
-import ./rules/sheet { Alliance, Color, Entry, Sheet }
+import ./rules/sheet { Alliance, CandidateEntry, Color, Entry, Sheet }
 
 pub table Example | title: Str {
   close_count     | "A close count"
   village_tie     | "A tie in a village"
   city            | "A city parliament"
+  candidates      | "A council with candidates"
 }
 
 pub fn Example.sheet(self) -> Sheet {
@@ -13,6 +14,7 @@ pub fn Example.sheet(self) -> Sheet {
     :close_count => close_count()
     :village_tie => village_tie()
     :city => city()
+    :candidates => with_candidates()
   }
 }
 
@@ -61,6 +63,56 @@ fn city() -> Sheet {
       entry("SVP", 352_209, 0x2c7a45, alliance: 2),
       entry("EDU", 27_053, 0x86603f, alliance: 2),
     ],
+  }
+}
+
+fn with_candidates() -> Sheet {
+  Sheet {
+    title: "Namenberg commune council (example)",
+    seats: "7",
+    entries: [
+      slate(
+        "SP",
+        0xd63a3a,
+        additional: 214,
+        candidates: [
+          ("Anna Amstutz", 612), ("Reto Berger", 431), ("Ladina Caduff", 435), ("Marc Dubois", 298),
+        ],
+        alliance: 0,
+      ),
+      slate(
+        "Grüne",
+        0x7fb83a,
+        additional: 126,
+        candidates: [("Sara Egger", 468), ("Jonas Frei", 301), ("Mia Graf", 187)],
+        alliance: 0,
+      ),
+      slate("Mitte", 0xf08c1a, additional: 163, candidates: [
+        ("Urs Huber", 540), ("Petra Imhof", 402), ("Luca Jost", 266),
+      ]),
+      slate("SVP", 0x2c7a45, additional: 305, candidates: [
+        ("Beat Keller", 701), ("Heidi Lüthi", 655), ("Res Moser", 489), ("Nadia Niederer", 412),
+      ]),
+    ],
+  }
+}
+
+fn slate(
+  name: Str,
+  color: Color,
+  additional: Int,
+  candidates: List<(Text, Int)>,
+  alliance: Alliance? = none,
+) -> Entry {
+  Entry {
+    name,
+    alliance,
+    color,
+    candidates: candidates.map(((person, votes)) => CandidateEntry {
+      name: person,
+      votes: figures.whole(votes),
+    }),
+    additional_votes: figures.whole(additional),
   }
 }
 
