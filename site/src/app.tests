@@ -1,5 +1,8 @@
 import test_tabs { BrowserTab, css, open_tab }
-import ./steps { example_seats, legend, open_count, show_on }
+import ./rules/sheet { Sheet }
+import ./steps {
+  example_seats, five_seats, four_seats, legend, list_with, open_count, open_sheet, rows, show_on,
+}
 
 with test_tabs
 
@@ -191,4 +194,53 @@ test "an example shows who is elected" {
   for button in ["Examples", "A council with candidates"] { tab.click(button) }
   expect legend(tab) == "SP 2, Grüne 1, Mitte 1, SVP 3"
   expect tab.is_visible("Close: Ladina Caduff leads Reto Berger by 4 votes for SP’s last seat.")
+}
+
+test "candidates fit a phone and the paper, however long their names and figures" {
+  set_time_limit(120s)
+  name = each("Huber", "Unabhängige".repeat(5))
+  tab = open_sheet(Sheet {
+    seats: "1",
+    entries: [list_with(name, [("{name} A", 499_999_999), ("{name} B", 499_999_999)], 1)],
+  })
+
+  tab.click("Candidates of list 1")
+  for medium in [steps.Medium.phone, :paper] {
+    show_on(tab, medium)
+    expect not tab.overflows_horizontally(css("html, .slate .figures, .verdict"))
+  }
+}
+
+test "on a phone, the additional votes line up under the candidates' votes" {
+  tab = open_sheet(five_seats())
+  show_on(tab, :phone)
+  tab.click("Candidates of list 1")
+  last = tab.bounding_box("Votes for candidate 4 of list 1")
+  additional = tab.bounding_box("Additional votes for list 1")
+  expect additional.x == last.x and additional.width == last.width
+  expect tab.bounding_box("Name of candidate 4 of list 1").width >= 150.0
+}
+
+test "ten lists of forty candidates are counted, and only an open list's fields are drawn" {
+  set_time_limit(120s)
+  tab = open_sheet(Sheet {
+    seats: "40",
+    entries: List.filled_by(10, list => {
+      list_with("P{list}", List.filled_by(40, at => ("C{list}-{at}", 100 + 10 * at)), list)
+    }),
+  })
+
+  tab.click("Candidates of list 7")
+  expect tab.count(css(".candidate")) == 41 and tab.count(css(".slate tbody tr")) == 400
+  tab.type("Votes for candidate 36 of list 7", "458")
+  expect rows(tab, ".slate-7")[3..5]
+    == ["4 | C6-36 | 460 | elected", "5 | C6-35 | 458 | substitute"]
+  expect tab.is_visible("Close: C6-36 leads C6-35 by 2 votes for P6’s last seat.")
+}
+
+test "random clicks and typing among candidates never break the page" {
+  set_time_limit(120s)
+  tab = open_sheet(four_seats())
+  for list in [1, 2] { tab.click("Candidates of list {list}") }
+  tab.run_random_steps(100)
 }

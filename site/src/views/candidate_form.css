@@ -19,6 +19,7 @@
 .figure { text-align: right }
 .row-number { color: var(--muted-foreground); font-size: 0.8rem; text-align: center }
 .additional span { grid-column: 2; padding-left: 0.5rem }
+.additional input { grid-column: 3 }
 .actions { --gap: 0.3rem; margin-left: 2.05rem }
 
 @media (pointer: coarse) {
