@@ -17,10 +17,13 @@ class QuietHandler(http.server.SimpleHTTPRequestHandler):
 
 def print_to_pdf(address):
     with tempfile.TemporaryDirectory(ignore_cleanup_errors=True) as folder:
+        # The largest sheet's link is too long for a command line.
+        with open(f"{folder}/open.html", "w") as file:
+            file.write(f"<script>location.replace({json.dumps(address)})</script>")
         subprocess.run(
             [CHROMIUM, "--headless", *SANDBOX_FLAGS, f"--user-data-dir={folder}",
              "--no-pdf-header-footer", "--virtual-time-budget=5000",
-             f"--print-to-pdf={folder}/count.pdf", address],
+             f"--print-to-pdf={folder}/count.pdf", f"file://{folder}/open.html"],
             check=True, capture_output=True, timeout=120)
         with open(f"{folder}/count.pdf", "rb") as file:
             return file.read().decode("latin1")
@@ -67,13 +70,21 @@ def read_lines(pdf):
 def link(seats, alliances):
     """A count with two lists in each alliance, and two that stand alone."""
     letters = [None, None] + [at // 2 for at in range(2 * alliances)]
-    entries = [{"name": f"Liste {at + 1}", "votes": str(9000 - 731 * at), "alliance": letter, "color": 0}
-               for at, letter in enumerate(letters)]
+    return link_to(seats, [{"name": f"Liste {at + 1}", "votes": str(9000 - 731 * at), "alliance": letter, "color": 0}
+                           for at, letter in enumerate(letters)])
+
+
+def with_candidates(name, candidates, additional):
+    return {"name": name, "color": 0, "additional_votes": str(additional),
+            "candidates": [{"name": person, "votes": str(votes)} for person, votes in candidates]}
+
+
+def link_to(seats, entries):
     sheet = json.dumps({"title": "Our commune", "seats": str(seats), "entries": entries})
     return "#count=" + base64.urlsafe_b64encode(sheet.encode()).decode().rstrip("=")
 
 
-def check(name, address, seats, rounds):
+def check(name, address, seats, rounds, expected=()):
     lines = read_lines(print_to_pdf(address))
     if not any(f"{seats} seats ·" in line for line in lines):
         sys.exit(f"{name}: another count was printed")
@@ -81,6 +92,10 @@ def check(name, address, seats, rounds):
     tables = sum(line.count("Seats awarded") for line in lines)
     if tables != rounds:
         sys.exit(f"{name}: {tables} of its {rounds} tables were printed to their end")
+
+    for wanted in expected:
+        if wanted not in lines:
+            sys.exit(f"{name}: {wanted!r} wasn't printed")
 
     if lines[-1] != TO_SIGN:
         sys.exit(f"{name}: the printout ends with {lines[-1]!r}, and not with the lines to sign")
@@ -97,3 +112,25 @@ check("the example", site, seats=15, rounds=3)
 for seats in [5, 12, 30, 70, 200]:
     for alliances in [0, 1, 4]:
         check(f"{seats} seats, {alliances} alliances", site + link(seats, alliances), seats, 1 + alliances)
+
+check("candidates", site + link_to(5, [
+    with_candidates("Nord", [("Amstutz", 900), ("Berger", 700), ("Caduff", 550), ("Dubois", 547)], 303),
+    with_candidates("Ost", [("Egger", 800), ("Frei", 600), ("Graf", 450)], 150),
+    {"name": "West", "votes": "700", "color": 0},
+]), seats=5, rounds=1, expected=[
+    "Clear: it takes an error of 300 votes to change the lists’ seats.",
+    "Close: Caduff leads Dubois by 3 votes for Nord’s last seat.",
+    "5 elected + 0 awaiting a tie-break + 0 vacant + 0 on lists without candidates = 5 seats",
+    "2’697 for candidates + 303 additional = 3’000 party votes",
+    "1 Amstutz 900 elected", "2 Berger 700 elected", "3 Caduff 550 elected", "4 Dubois 547 substitute",
+    "1’850 for candidates + 150 additional = 2’000 party votes",
+    "1 Egger 800 elected", "2 Frei 600 elected", "3 Graf 450 substitute",
+])
+
+# No candidate is lost at a page break, up to the largest sheet. Each list wins 4 seats.
+for lists, size in [(10, 40), (30, 200)]:
+    entries = [with_candidates(f"Liste {at}", [(f"P{at}x{row}", 900 - row) for row in range(size)], at)
+               for at in range(lists)]
+    check(f"{lists} lists of {size}", site + link_to(4 * lists, entries), 4 * lists, -(-lists // 7), [
+        f"{row + 1} P{at}x{row} {900 - row} {'elected' if row < 4 else 'substitute'}"
+        for at in range(lists) for row in range(size)])

@@ -1,7 +1,7 @@
 import codec
 import json
 import test_tabs { BrowserTab, css, open_tab, wait }
-import ./steps { open_count }
+import ./steps { elected, five_seats, open_count, open_sheet }
 
 with test_tabs
 
@@ -19,6 +19,19 @@ test "a correction outlasts a crash of the browser" {
   tab.type("Votes for list 5", "1157")
   crash(tab)
   expect tab.value("Votes for list 5") == "1157"
+}
+
+test "candidates and additional votes outlast a crash" {
+  tab = open_sheet(five_seats())
+  tab.click("Candidates of list 1")
+  tab.type("Name of candidate 4 of list 1", "Dupont")
+  tab.type("Votes for candidate 4 of list 1", "544")
+  tab.type("Additional votes for list 1", "306")
+  shown = elected(tab)
+  crash(tab)
+  expect elected(tab) == shown
+    and shown.has("2’694 for candidates + 306 additional = 3’000 party votes")
+  expect tab.is_visible("Close: Caduff leads Dupont by 6 votes for Nord’s last seat.")
 }
 
 // Each way in which the sheet can be changed.
@@ -135,6 +148,7 @@ const damaged: List<Text> = [
   city.replace("hagenbach_bischoff", "hare"),
   city.replace(`"alliance":2`, `"alliance":15`),
   city.replace(`"seats":"80"`, `"seats":80`),
+  city.replace(`"candidates":[]`, `"candidates":[` + `{},`.repeat(200) + `{}]`),
 ]
 
 test "only the newest saved count is opened, and if it's damaged the page says so" {

@@ -1,5 +1,5 @@
 import test_tabs { css, open_tab }
-import ./steps { example_seats, legend, open_count }
+import ./steps { elected, example_seats, five_seats, legend, open_count, open_sheet }
 
 with test_tabs
 
@@ -46,4 +46,37 @@ test "a link that was cut short is refused" {
   tab = open_tab(link_to_a_count().first_bytes(60), browser: "phone")
   expect tab.is_visible("That link is damaged, so its count wasn’t opened.")
   expect legend(tab) == example_seats
+}
+
+test "a link carries the candidates, and the typed votes that they stand in for" {
+  var sheet = five_seats()
+  sheet.entries[1].votes = "1999"
+  tab = open_sheet(sheet)
+  tab.click("Copy link")
+  link = tab.copied() else panic("nothing was copied")
+  other = open_tab("/#{link.cut('#').1 else ""}", browser: "phone")
+  expect elected(other) == elected(tab) and elected(other).has("Dubois")
+  other.click("Candidates of list 2")
+  expect other.value("Additional votes for list 2") == "150"
+  for number in [3, 2, 1] { other.click("Remove candidate {number} of list 2") }
+  expect other.value("Votes for list 2") == "1999"
+}
+
+const before_candidates = `{"title":"Old","seats":"3","method":"sainte_lague","entries":[{"name":"Ost","votes":"600","color":0},{"name":"Nord","votes":"190","alliance":0,"color":255}]}`
+
+test "a link or a save from before there were candidates opens with its figures" {
+  tab = open_tab("/")
+  if each(true, false) {
+    tab.visit("/#count={codec.base64_url(before_candidates)}")
+  } else {
+    tab.store(
+      each(test_tabs.TabStorageArea.unsent, test_tabs.TabStorageArea.local),
+      "sheet",
+      before_candidates,
+    )
+    tab.reload()
+  }
+
+  expect legend(tab) == "Ost 2, Nord 1" and tab.value("Votes for list 2") == "190"
+  expect elected(tab) == ["Clear: it takes an error of 70 votes to change the result."]
 }

@@ -76,6 +76,11 @@ pub fn rows(tab: BrowserTab, selector: Str) -> List<Text> {
   found
 }
 
+// All that the page says about who is elected.
+pub fn elected(tab: BrowserTab) -> List<Text> {
+  tab.texts(css(".verdict strong, .account, .slate h3, .slate p, .slate td"))
+}
+
 // What a page can be shown on, with the width that it has there. Paper is A4 less its margins.
 pub table Medium | width: Int {
   desktop        | 1280

@@ -83,7 +83,14 @@ fn score(method: Method, votes: Int, held: Int) -> Int {
 }
 
 // These few amounts make equal votes common, and leads of 6 and 7 too.
-table Amount | votes: Int { zero | 0; one | 1; six | 6; seven | 7; twelve | 12 }
+table Amount | votes: Int {
+  zero       | 0
+  one        | 1
+  six        | 6
+  seven      | 7
+  twelve     | 12
+}
+
 type FewCandidates = List<Amount> where it.size <= 4
 type FewAlliances = Int where 0 <= it <= 1
 
@@ -111,7 +118,10 @@ pub fn SmallSheet.sheet(self) -> Sheet {
       votes: "{list.others.votes}",
       alliance: list.alliance.map(it => Alliance(it)),
       color: 0,
-      candidates: List.filled_by(votes.size, at => CandidateEntry { name: "C{row}{at}", votes: "{votes[at]}" }),
+      candidates: List.filled_by(votes.size, at => CandidateEntry {
+        name: "C{row}{at}",
+        votes: "{votes[at]}",
+      }),
       additional_votes: "{list.others.votes}",
     })
   }
@@ -139,7 +149,9 @@ fn left_over(votes: [Int], seats: Int) -> List<List<Int>> {
   for waiting in left_over(votes, seats - 1) {
     if waiting.is_empty() { found.push([]) }
     for next in waiting {
-      if waiting.all(other => votes[other] <= votes[next]) { found.push(waiting.filter(it => it != next)) }
+      if waiting.all(other => votes[other] <= votes[next]) {
+        found.push(waiting.filter(it => it != next))
+      }
     }
   }
 
@@ -153,6 +165,12 @@ pub fn plain_standings(small: SmallSheet, row: Int) -> List<Text> {
   for seats in fewest..=most { ways.append(left_over(votes, seats)) }
   List<Text>.filled_by(votes.size, at => {
     misses = ways.count(left => left.has(at))
-    if misses == 0 { "elected" } else if misses == ways.size { "substitute" } else { "awaits a tie-break" }
+    if misses == 0 {
+      "elected"
+    } else if misses == ways.size {
+      "substitute"
+    } else {
+      "awaits a tie-break"
+    }
   })
 }

@@ -127,4 +127,6 @@ pub fn Slate.elected(self) -> Int { @places.count(place => place.standing == :el
 pub fn Slate.filled(self) -> Int { min(Int(@seats), Int(@places.size)) }
 
 // A list that's entered without candidates is taken to have enough.
-pub fn Slate.vacant(self) -> Int { if @places.is_empty() { 0 } else { @seats - @filled() } }
+pub fn Slate.vacant(self) -> Int {
+  if @places.is_empty() { 0 } else { @seats - @filled() }
+}

@@ -17,7 +17,8 @@ const provisional = Verdict {
   details: ["Enter 0 for a list with no votes, or remove its row."],
 }
 
-pub const tie_advice = "This page doesn’t break ties. Your election law says how, often by drawing lots."
+pub const tie_advice =
+  "This page doesn’t break ties. Your election law says how, often by drawing lots."
 
 // An error is small if it's within 0.1% of the votes, or if three ballots on the wrong pile could
 // cause it. A ballot has a vote for each seat, which one list would then lose and another gain.
