@@ -1,8 +1,10 @@
 // Gives a list's seats to its candidates.
-import ./count { Election, Position }
+import ./count { Position }
 import ./outcomes { can_end_with }
 import ./quotient { Seats, Votes }
 import ./tally { Candidate, Party, Tally }
+
+part proofs/slate
 
 pub table Standing | title: Str {
   elected          | "elected"
@@ -15,6 +17,7 @@ pub data Place { key row: Size, name: Text, votes: Votes, rank: Int, standing: S
 
 // A list's result. It's sure of its seats, and if it's tied it may get one more.
 pub type Slate {
+  pub readonly at: Position,
   pub readonly party: Party,
   pub readonly seats: Seats,
   pub readonly is_tied: Bool,
@@ -56,13 +59,21 @@ pub spec fn can_fare(tally: Tally, at: Position, row: Size, is_seated: Bool) -> 
   }
 }
 
+pub spec fn Slate.is_from(self, tally: Tally) -> Bool {
+  tally.count.election.has(@at)
+    and @party == tally.party(@at)
+    and @seats == tally.count.seats(@at)
+    and @is_tied == tally.count.is_tied(@at)
+}
+
 pub fn Slate.new(tally: Tally, at: Position) -> Slate {
   require tally.count.election.has(at)
-  claim result.party == tally.party(at)
-  claim result.seats == tally.count.seats(at) and result.is_tied == tally.count.is_tied(at)
+  claim result.at == at and result.is_from(tally)
   claim every row, place in result.places {
     (place.standing == :elected) == not can_fare(tally, at, row, false)
       and (place.standing == :substitute) == not can_fare(tally, at, row, true)
+  } by {
+    outcomes_of_candidate(tally, at, row)
   }
 
   claim never panics
@@ -72,11 +83,13 @@ pub fn Slate.new(tally: Tally, at: Position) -> Slate {
   (seats, is_tied) = (tally.count.seats(at), tally.count.is_tied(at))
   places =
     List.filled_by(party.candidates.size, row => place_of(party.candidates, row, seats, is_tied))
-  Slate { party, seats, is_tied, places }
+  Slate { at, party, seats, is_tied, places }
 }
 
 pub fn place_of(candidates: [Candidate], row: Size, seats: Seats, is_tied: Bool) -> Place {
   require row < candidates.size
+  claim result.name == candidates[row].name and result.votes == candidates[row].votes
+  claim result.rank == 1 + candidates.count(other => other.votes > result.votes)
 
   own = candidates[row]
 
@@ -121,7 +134,12 @@ pub fn Slate.ranked(self) -> List<Place> {
   @places.sorted_by(place => -Int(place.votes))
 }
 
-pub fn Slate.elected(self) -> Int { @places.count(place => place.standing == :elected) }
+pub fn Slate.elected(self) -> Int {
+  // A list never has more people elected than seats that it's sure of.
+  claim result <= @seats by { elected_fit(self) }
+
+  @places.count(place => place.standing == :elected)
+}
 
 // Of the seats that the list is sure of, those that it has candidates for.
 pub fn Slate.filled(self) -> Int { min(Int(@seats), Int(@places.size)) }
@@ -129,4 +147,8 @@ pub fn Slate.filled(self) -> Int { min(Int(@seats), Int(@places.size)) }
 // A list that's entered without candidates is taken to have enough.
 pub fn Slate.vacant(self) -> Int {
   if @places.is_empty() { 0 } else { @seats - @filled() }
+}
+
+pub fn Slate.unnamed(self) -> Int {
+  if @places.is_empty() { @seats } else { 0 }
 }

@@ -4,9 +4,10 @@ import ./count { Bloc, Count, Election, Position, total }
 import ./figures
 import ./outcomes { can_end_with }
 import ./quotient { Seats, Votes, max_lists, max_seats, max_votes }
-import ./sheet { Alliance, Color, Entry, Sheet, alliance_name }
+import ./sheet { Alliance, Color, Entry, Sheet, alliance_name, max_candidates }
 
 pub data Candidate { name: Text, votes: Votes }
+pub type Candidates = List<Candidate> where it.size <= max_candidates
 
 // A party's list. Its number is its row on the sheet, from 1.
 pub data Party {
@@ -16,7 +17,7 @@ pub data Party {
   votes: Votes,
   alliance: Alliance?,
   // They're in the order of entry. A list with no candidates has no additional votes either.
-  candidates: List<Candidate>,
+  candidates: Candidates,
   additional_votes: Votes,
 }
 
@@ -173,6 +174,15 @@ pub fn read_party(entry: Entry, row: Size) -> Party {
   name = entry.name_in(row)
   var candidates = List<Candidate>(), additional_votes: Votes = 0
   for at, typed in entry.candidates {
+    invariant candidates.size == at
+    invariant every i, candidate in candidates {
+      candidate.name == entry.candidates[i].name_in(i)
+        and read_votes(entry.candidates[i].votes) == candidate.votes
+    }
+
+    invariant candidates.sum(it => it.votes)
+      == entry.candidates[..at].sum(it => read_votes(it.votes) else 0)
+
     own = read_votes(typed.votes) else fail Obstacle.bad_candidate_votes(name, typed.name_in(at))
     candidates.push(Candidate { name: typed.name_in(at), votes: own })
   }

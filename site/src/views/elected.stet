@@ -7,15 +7,13 @@ import ./paint { Name }
 import ./tables { one_page }
 
 pub view Elected(council: Council) {
-  tally = council.tally
-
   <section class="part" aria-labelledby="elected-title">
     <h2 id="elected-title">"Who is elected"</h2>
     <p class="account">{council.line()}</p>
     <div class="slates">
-      for i, at in tally.positions() key tally.party(at).number {
-        if tally.party(at).candidates.is_empty() { continue }
-        <SlateTable slate={council.slates[i]} seats={tally.seats_text(at)}/>
+      for slate in council.slates key slate.party.number {
+        if slate.places.is_empty() { continue }
+        <SlateTable slate={slate} seats={council.tally.seats_text(slate.at)}/>
       }
     </div>
   </section>
