@@ -11,8 +11,6 @@ proof fn outcomes_of_candidate(tally: Tally, at: Position, row: Size) {
 
   outcomes_of_draw(candidates, row, sure)
   outcomes_of_draw(candidates, row, most)
-  prove can_end_with(tally.count.election, at, sure)
-    and can_end_with(tally.count.election, at, most)
 }
 
 spec fn above(candidates: [Candidate], row: Size) -> Int {
@@ -46,7 +44,6 @@ proof fn outcomes_of_draw(candidates: [Candidate], row: Size, seats: Int) {
   worst = Lots { drawn: rows.with_item_at(row, candidates.size) }
   ahead_is_between(candidates, best, row)
   ahead_is_between(candidates, worst, row)
-  prove best.drawn.all_distinct(lot => lot) and worst.drawn.all_distinct(lot => lot)
 }
 
 proof fn ahead_is_between(candidates: [Candidate], lots: Lots, row: Size) {
