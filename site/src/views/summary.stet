@@ -22,7 +22,7 @@ pub view Summary(council: Council) {
     </hgroup>
     if not slips.is_empty() {
       <ul class="alert warning">
-        for slip in slips { <li>{slip}</li> }
+        for i, slip in slips key i { <li>{slip}</li> }
       </ul>
     }
     <VerdictBox verdict={Verdict(tally)}/>

@@ -207,3 +207,17 @@ test "a seat can hang on both a list's tie and equal votes, and is counted once"
   expect tab.texts(css(".account"))
     == ["3 elected + 1 awaiting a tie-break + 0 vacant + 0 on lists without candidates = 4 seats"]
 }
+
+test "two lists of one name each get their warnings" {
+  var sheet = five_seats()
+  for row in 0..2 {
+    sheet.entries[row] = steps.list_with("Nord", [("", 0)], 2000)
+    sheet.entries[row].candidates[0].votes = ""
+  }
+
+  sheet.seats = "4"
+  blank = "No votes are entered for Candidate 1 (Nord), so this result is provisional."
+  vacant = "1 of Nord’s seats is vacant, since it has too few candidates."
+  expect open_sheet(sheet).texts(css(".warning li"))
+    == ["List 2 repeats the name Nord.", blank, blank, vacant, vacant]
+}
