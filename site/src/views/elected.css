@@ -14,5 +14,6 @@ h3 .muted { font-weight: 400 }
 
 @media print {
   .slates { display: block }
-  .slate { margin-top: 1rem; break-inside: avoid }
+  .slate { max-width: 32rem; margin-top: 1rem; break-inside: avoid }
+  .is-awaiting { white-space: nowrap }
 }
