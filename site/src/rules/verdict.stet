@@ -14,7 +14,7 @@ pub data Verdict { firmness: Firmness, headline: Text, details: List<Text> }
 const provisional = Verdict {
   firmness: :provisional,
   headline: "Provisional: some votes aren’t entered yet.",
-  details: ["Enter 0 for a list with no votes, or remove its row."],
+  details: ["Enter 0 where there were no votes."],
 }
 
 pub const tie_advice =

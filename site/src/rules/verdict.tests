@@ -65,7 +65,7 @@ test "a blank in any row makes a verdict provisional, and leaves a tie as it is"
     expect unfinished == finished
   } else {
     expect unfinished.headline == "Provisional: some votes aren’t entered yet."
-    expect unfinished.details == ["Enter 0 for a list with no votes, or remove its row."]
+    expect unfinished.details == ["Enter 0 where there were no votes."]
   }
 }
 

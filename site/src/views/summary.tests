@@ -110,7 +110,7 @@ test "a count is provisional until its last list has votes, even if they're 0" {
   tab = open_count(7, [("Nord", 4200, none), ("Ost", 2900, none), ("West", 1, none)])
   tab.type("Votes for list 3", "")
   expect headline(tab) == provisional
-  expect tab.texts(css(".verdict p")) == ["Enter 0 for a list with no votes, or remove its row."]
+  expect tab.texts(css(".verdict p")) == ["Enter 0 where there were no votes."]
   expect tab.is_visible("No votes are entered for West, so this result is provisional.")
   expect legend(tab) == "Nord 4, Ost 3, West 0"
   margins = tab.texts(css(".margins td"))
