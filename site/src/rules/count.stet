@@ -1,12 +1,15 @@
 // The whole count: seats go first to alliances, and then to the lists within each.
 import ./outcomes { can_end_with, outcomes_of_list }
+import ./quorum { AllVotes, Quorum, reaches }
 import ./quotient { Method, Seats, Total, Votes, max_lists }
 import ./split { Split }
 
 // The votes of each list in an alliance. A list that stands alone is a bloc of one.
 pub type Bloc = List<Votes> where it.size <= max_lists
 
-pub data Election { method: Method, seats: Seats, blocs: List<Bloc> }
+pub type Blocs = List<Bloc> where it.size <= max_lists
+
+pub data Election { method: Method, seats: Seats, quorum: Quorum = 0, blocs: Blocs }
 
 // Where a list is in an Election.
 pub data Position { bloc: Size, member: Size }
@@ -21,8 +24,36 @@ pub fn Election.votes(self, at: Position) -> Votes {
   @blocs[at.bloc][at.member]
 }
 
+// The votes of every list, including those that miss the quorum.
+pub fn Election.total_votes(self) -> AllVotes {
+  claim result == @blocs.sum(bloc => total(bloc))
+
+  @blocs.sum(bloc => Int(total(bloc)))
+}
+
+// Whether the bloc's lists, together, miss the quorum.
+pub fn Election.shuts_out(self, bloc: Size) -> Bool {
+  require bloc < @blocs.size
+  claim result == (1000 * total(@blocs[bloc]) < @quorum * @blocs.sum(other => total(other)))
+
+  not reaches(@quorum, total(@blocs[bloc]), @total_votes())
+}
+
+// The votes with which each bloc competes for seats. One that's shut out keeps its place, with
+// none.
+pub fn Election.competing_votes(self) -> List<Total> {
+  claim result.size == @blocs.size
+  claim every i, bloc in @blocs {
+    result[i] == if @shuts_out(i) { 0 } else { total(bloc) }
+  }
+
+  all = @total_votes()
+  @blocs.map(total).map(votes => if reaches(@quorum, votes, all) { votes } else { Total(0) })
+}
+
+// Some bloc has votes to compete with.
 pub spec fn Election.has_votes(self) -> Bool {
-  any bloc in @blocs { total(bloc) > 0 }
+  any i, bloc in @blocs { total(bloc) > 0 and not @shuts_out(i) }
 }
 
 pub fn Election.positions(self) -> List<Position> {
@@ -65,9 +96,10 @@ pub type Count {
 }
   claim @among.method == @election.method and @among.seats == @election.seats
   claim @among.shares.size == @election.blocs.size and @within.size == @election.blocs.size
-  // Each bloc competes with all its votes, and its lists then share just the seats that it won.
+  // Each bloc that reaches the quorum competes with all its votes, and its lists then share just
+  // the seats that it won.
   claim every i, bloc in @election.blocs {
-    @among.shares[i].votes == total(bloc)
+    @among.shares[i].votes == (if @election.shuts_out(i) { 0 } else { total(bloc) })
       and is_split_of(@within[i], @election.method, @among.shares[i].seats, bloc)
   }
 
@@ -83,7 +115,7 @@ pub fn Count.new(take election: Election) -> Count {
   claim never panics
   claim terminates
 
-  among = Split(election.method, election.seats, election.blocs.map(total))
+  among = Split(election.method, election.seats, election.competing_votes())
   var within = List<Split>()
   for i, bloc in election.blocs {
     within.push(Split(election.method, among.shares[i].seats, bloc.map(votes => Total(votes))))

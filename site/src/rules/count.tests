@@ -1,8 +1,8 @@
-import ./model { SmallElection, seat_range }
+import ./model { QuorumElection, SmallElection, admitted, seat_range }
 
 // Each list's seats, with a question mark if a tie-break could add one.
-fn outcome(seats: Seats, take blocs: List<Bloc>) -> Text {
-  count = Count(Election { method: :hagenbach_bischoff, seats, blocs })
+fn outcome(seats: Seats, take blocs: List<Bloc>, quorum: Quorum = 0) -> Text {
+  count = Count(Election { method: :hagenbach_bischoff, seats, quorum, blocs })
   lists = count.election.positions().map(at => {
     if count.is_tied(at) { "{count.seats(at)}?" } else { "{count.seats(at)}" }
   })
@@ -30,6 +30,40 @@ test "a list is awarded what every tie-break gives it, and is tied if one gives 
 ) {
   // The page doesn't count until some list has a vote.
   if not small.has_votes() { return }
+  count = Count(small.election())
+  for at in count.election.positions() {
+    seats = Int(count.seats(at))
+    most = if count.is_tied(at) { seats + 1 } else { seats }
+    expect seat_range(count.election, at) == (seats, most)
+  }
+}
+
+test "a list below the quorum has no seat, and exactly the quorum is enough" {
+  expect outcome(30, [[5000], [3000], [1600], [400]]) == "15 9 5 1, 0 open"
+  expect outcome(30, [[5000], [3000], [1600], [400]], quorum: 50) == "16 9 5 0, 0 open"
+  expect outcome(30, [[5000], [3000], [1500], [500]], quorum: 50) == "16 9 4 1, 0 open"
+  expect outcome(30, [[5000], [3000], [1501], [500]], quorum: 50) == "16 9 5 0, 0 open"
+}
+
+test "allies reach the quorum, or miss it, on their joint votes" {
+  expect outcome(30, [[5000], [3000], [1600, 400]], quorum: 200) == "15 9 5 1, 0 open"
+  expect outcome(30, [[5000], [3000], [1600, 399]], quorum: 200) == "19 11 0 0, 0 open"
+}
+
+test "a list below the quorum is in no tie" {
+  expect outcome(5, [[500], [100]]) == "4? 0?, 1 open"
+  expect outcome(5, [[500], [100]], quorum: 200) == "5 0, 0 open"
+  expect outcome(5, [[500], [50, 50]], quorum: 200) == "5 0 0, 0 open"
+}
+
+test "one vote decides the quorum among the largest figures" {
+  most = Bloc(List.filled(4, Votes(999_999_999)))
+  expect outcome(5, [most, [999_999_999]], quorum: 200) == "1 1 1 1 1, 0 open"
+  expect outcome(5, [most, [999_999_998]], quorum: 200) == "1? 1? 1? 1? 0, 1 open"
+}
+
+test "a quorum gives the seats that leaving out those below it would" (small: QuorumElection) {
+  if admitted(small.election()).is_empty() { return }
   count = Count(small.election())
   for at in count.election.positions() {
     seats = Int(count.seats(at))

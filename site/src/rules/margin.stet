@@ -11,6 +11,7 @@ pub spec fn differ_only_at(a: Election, b: Election, at: Position) -> Bool {
     and b.has(at)
     and a.method == b.method
     and a.seats == b.seats
+    and a.quorum == b.quorum
     and b.blocs == a.blocs.with_item_at(at.bloc, b.blocs[at.bloc])
     and b.blocs[at.bloc] == a.blocs[at.bloc].with_item_at(at.member, b.votes(at))
 }

@@ -12,6 +12,40 @@ type FewSeats = Int where 1 <= it <= 6
 
 pub data SmallElection { method: Method, seats: FewSeats, blocs: SmallBlocs }
 
+// A quorum needs more lists before it shuts out several, or all of them.
+type SeveralBlocs = List<SmallBloc> where 2 <= it.size <= 6
+
+// These are shares that a few votes often come to exactly.
+pub table SmallQuorum | tenths: Int {
+  fifth               | 200
+  eighth              | 125
+  tenth               | 100
+  twentieth           | 50
+}
+
+pub data QuorumElection {
+  method: Method,
+  seats: FewSeats,
+  quorum: SmallQuorum,
+  blocs: SeveralBlocs,
+}
+
+pub fn QuorumElection.election(self) -> Election {
+  blocs = @blocs.map(bloc => Bloc(bloc.map(votes => Votes(votes))))
+  Election { method: @method, seats: @seats, quorum: @quorum.tenths, blocs }
+}
+
+// The blocs that have some votes, and at least the quorum's share of all of them.
+pub fn admitted(election: Election) -> List<Int> {
+  totals = election.blocs.map(bloc => bloc.sum(votes => Int(votes)))
+  var found = List<Int>()
+  for at, votes in totals {
+    if votes > 0 and votes * 1000 / totals.sum() >= election.quorum { found.push(at) }
+  }
+
+  found
+}
+
 pub fn SmallElection.election(self) -> Election {
   blocs = @blocs.map(bloc => Bloc(bloc.map(votes => Votes(votes))))
   Election { method: @method, seats: @seats, blocs }
@@ -19,13 +53,16 @@ pub fn SmallElection.election(self) -> Election {
 
 pub fn SmallElection.has_votes(self) -> Bool { @blocs.any(bloc => bloc.any(votes => votes > 0)) }
 
-// The fewest and the most seats that a list can end up with.
+// The fewest and the most seats that a list can end up with. Those that miss the quorum are left
+// out, as the counters used to do by hand.
 pub fn seat_range(election: Election, at: Position) -> (Int, Int) {
-  totals = election.blocs.map(bloc => bloc.sum(votes => Int(votes)))
+  standing = admitted(election)
+  place = standing.find(at.bloc) else return (0, 0)
+  totals = standing.map(bloc => election.blocs[bloc].sum(votes => Int(votes)))
   allies = election.blocs[at.bloc].map(votes => Int(votes))
   var fewest = Int(election.seats), most = 0
   for among in outcomes(election.method, election.seats, totals) {
-    for within in outcomes(election.method, among[at.bloc], allies) {
+    for within in outcomes(election.method, among[place], allies) {
       fewest = min(fewest, within[at.member])
       most = max(most, within[at.member])
     }

@@ -1,6 +1,6 @@
 // What an election can come to once its ties are broken. It's defined from the votes alone, and not
 // from the count, so that claims can hold the count to it.
-import ./count { Count, Election, Position, total }
+import ./count { Count, Election, Position }
 import ./quotient { Method, Quotient, Total, max_seats, order_is_transitive }
 import ./split { Share, Split, is_cut_at, reach }
 
@@ -48,7 +48,7 @@ pub spec fn is_undecided(split: Split, seats: Int, at: Size) -> Bool {
 pub spec fn can_end_with(election: Election, at: Position, own: Int) -> Bool {
   require election.has(at)
 
-  totals = election.blocs.map(total)
+  totals = election.competing_votes()
   allies = election.blocs[at.bloc].map(votes => Total(votes))
   any shared: Int {
     can_win(election.method, election.seats, totals, at.bloc, shared)

@@ -282,7 +282,7 @@ pub fn Tally.total_votes(self) -> Int {
   claim result == @count.election.blocs.sum(bloc => total(bloc)) and result > 0
   claim never panics
 
-  @count.among.total_votes()
+  @count.election.total_votes()
 }
 
 pub fn Obstacle.advice(self) -> Text {

@@ -12,7 +12,7 @@ pub proof fn outcomes_of_list(count: Count, at: Position) {
   }
 
   allies = count.election.blocs[at.bloc].map(votes => Total(votes))
-  totals = count.election.blocs.map(total)
+  totals = count.election.competing_votes()
   seats_need_votes(count, at.bloc)
   outcomes_of_round(count.among, totals, count.among.seats, at.bloc)
   outcomes_of_round(inner, allies, inner.seats, at.member)
@@ -44,7 +44,7 @@ pub proof fn outcomes_of_list(count: Count, at: Position) {
 
 proof fn both_rounds(election: Election, at: Position, shared: Int, own: Int) {
   require election.has(at) and 0 <= shared <= max_seats
-  require can_win(election.method, election.seats, election.blocs.map(total), at.bloc, shared)
+  require can_win(election.method, election.seats, election.competing_votes(), at.bloc, shared)
   require can_win(
     election.method,
     shared,
