@@ -16,11 +16,11 @@ pub data SmallElection { method: Method, seats: FewSeats, blocs: SmallBlocs }
 type SeveralBlocs = List<SmallBloc> where 2 <= it.size <= 6
 
 // These are shares that a few votes often come to exactly.
-pub table SmallQuorum | tenths: Int {
-  fifth               | 200
-  eighth              | 125
-  tenth               | 100
-  twentieth           | 50
+pub table SmallQuorum | tenths: Int | typed: Str {
+  fifth | 200 | "20"
+  eighth | 125 | "12,5"
+  tenth | 100 | "10.0"
+  twentieth | 50 | "5"
 }
 
 pub data QuorumElection {
@@ -135,7 +135,8 @@ type FewAlliances = Int where 0 <= it <= 1
 data SmallList { candidates: FewCandidates, others: Amount, alliance: FewAlliances? }
 type SmallLists = List<SmallList> where 1 <= it.size <= 4
 
-pub data SmallSheet { method: Method, seats: FewSeats, lists: SmallLists }
+// Four lists can't all miss the quorum.
+pub data SmallSheet { method: Method, seats: FewSeats, quorum: SmallQuorum?, lists: SmallLists }
 
 fn SmallList.total(self) -> Int { @candidates.sum(it => it.votes) + @others.votes }
 
@@ -163,7 +164,7 @@ pub fn SmallSheet.sheet(self) -> Sheet {
     })
   }
 
-  Sheet { seats: "{@seats}", method: @method, entries }
+  Sheet { seats: "{@seats}", method: @method, quorum: @quorum?.typed else "", entries }
 }
 
 // The fewest and the most seats that the list in this row can end up with.
@@ -175,7 +176,7 @@ pub fn SmallSheet.seat_range(self, row: Int) -> (Int, Int) {
     blocs[bloc].push(list.total())
   }
 
-  seat_range(Election { method: @method, seats: @seats, blocs }, at)
+  seat_range(Election { method: @method, seats: @seats, quorum: @quorum?.tenths else 0, blocs }, at)
 }
 
 // Each set of candidates that can be left once the seats have gone, one at a time, to any of those

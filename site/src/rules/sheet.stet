@@ -73,6 +73,7 @@ pub data Sheet {
   title: Text = "",
   seats: Text = "",
   method: quotient.Method = :hagenbach_bischoff,
+  quorum: Text = "",
   entries: Entries = [],
 }
 

@@ -3,6 +3,7 @@ import unicode
 import ./count { Bloc, Count, Election, Position, total }
 import ./figures
 import ./outcomes { can_end_with }
+import ./quorum { AllVotes, Quorum, max_percent, read_quorum }
 import ./quotient { Seats, Votes, max_lists, max_seats, max_votes }
 import ./sheet { Alliance, Color, Entry, Sheet, alliance_name, max_candidates }
 
@@ -42,6 +43,8 @@ pub type Obstacle =
   | no_votes
   | no_seats
   | bad_seats
+  | bad_quorum
+  | all_below_quorum(quorum: Quorum, all: AllVotes)
   | bad_votes(name: Text)
   | bad_candidate_votes(name: Text, candidate: Text)
   | bad_additional_votes(name: Text)
@@ -131,6 +134,7 @@ pub fn read_sheet(sheet: Sheet) -> Reading {
   claim if result is :counted(tally) {
     tally.count.election.method == sheet.method
       and read_seats(sheet.seats) == tally.count.election.seats
+      and read_quorum(sheet.quorum) == tally.count.election.quorum
       and (every members in tally.blocs {
         every party in members { is_entered(sheet, party) }
       })
@@ -152,15 +156,21 @@ pub fn read_sheet(sheet: Sheet) -> Reading {
     parties.push(party)
   }
 
+  quorum = read_quorum(sheet.quorum) else return :stopped(:bad_quorum)
   if sheet.seats.is_blank() { return :stopped(:no_seats) }
   seats = read_seats(sheet.seats) else return :stopped(:bad_seats)
   if parties.all(party => party.votes == 0) { return :stopped(:no_votes) }
 
   blocs = form_blocs(parties)
   votes = blocs.map(members => Bloc(members.map(party => party.votes)))
+  election = Election { method: sheet.method, seats, quorum, blocs: votes }
+  if election.competing_votes().all(own => own == 0) {
+    return :stopped(:all_below_quorum(quorum, election.total_votes()))
+  }
+
   :counted(Tally {
     blocs,
-    count: Count(Election { method: sheet.method, seats, blocs: votes }),
+    count: Count(election),
     is_finished: not sheet.entries.any(entry => entry.has_blank()),
   })
 }
@@ -292,6 +302,8 @@ pub fn Obstacle.advice(self) -> Text {
     :no_votes => "Enter each list’s votes, and the seats appear here."
     :no_seats => "Enter the number of seats, and then each list’s votes."
     :bad_seats => "The seats must be a whole number from 1 to {max_seats}."
+    :bad_quorum => "The quorum must be a number from 0 to {max_percent}, with at most one decimal and no % sign. Leave it blank if there’s none."
+    :all_below_quorum(share, all) => "No list reached the quorum, so no seat is awarded. The quorum of {quorum.describe(share, all)}."
     :bad_votes(name) => "The votes for {name} {rule}"
     :bad_candidate_votes(name, candidate) => "The votes for {candidate} ({name}) {rule}"
     :bad_additional_votes(name) => "The additional votes for {name} {rule}"

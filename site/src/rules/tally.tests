@@ -150,3 +150,29 @@ test "a candidate's name is pointed out wherever it's repeated, but nameless one
     "The name Caduff is repeated, in Nord’s row 3 and Nord’s row 4.",
   ]
 }
+
+test "a blank quorum, or 0, is none, and leaves the count finished" {
+  plain = sheet_of(["5000", "3000", "1600", "400"], seats: "30")
+  sheet = Sheet { ..plain, quorum: each("", " ", "0", "0.0") }
+  expect tally_of(sheet) == tally_of(plain) and tally_of(sheet).is_finished
+  expect warnings(sheet).is_empty()
+}
+
+expect read_sheet(Sheet { ..sheet_of(["5"], seats: each("", "5")), quorum: "5%" })
+  is :stopped(:bad_quorum)
+
+expect read_sheet(Sheet { ..sheet_of(["0", ""]), quorum: "5" }) is :stopped(:no_votes)
+
+test "the result is withheld until some list or alliance reaches the quorum" {
+  var sheet = Sheet { ..sheet_of(List<Text>.filled(6, "100")), quorum: "20" }
+  expect read_sheet(sheet) is :stopped(:all_below_quorum(200, 600))
+  sheet.quorum = "16.7"
+  expect read_sheet(sheet) is :stopped(:all_below_quorum(167, 600))
+  sheet.quorum = "16.6"
+  expect read_sheet(sheet) is :counted(_)
+  sheet.quorum = "20"
+  for row in [1, 4] { sheet.entries[row].alliance = 0 }
+  tally = tally_of(sheet)
+  expect tally.positions().map(at => tally.seats_text(at)).join(", ")
+    == "0, 2 or 3, 2 or 3, 0, 0, 0"
+}
