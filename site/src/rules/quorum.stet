@@ -22,6 +22,30 @@ pub fn in_votes(quorum: Quorum, all: AllVotes) -> Int {
   (quorum * all).ceil_div(1000)
 }
 
+// The fewest extra votes with which a bloc reaches the quorum, which they raise too.
+pub fn shortfall(quorum: Quorum, votes: Total, all: AllVotes) -> Int {
+  claim result >= 0
+  claim every gain: Size { (1000 * (votes + gain) >= quorum * (all + gain)) == (gain >= result) }
+
+  if reaches(quorum, votes, all) { return 0 }
+  (quorum * all - 1000 * votes).ceil_div(1000 - quorum)
+}
+
+// The fewest votes whose loss takes a bloc below the quorum, which it lowers too. It's none if no
+// loss would, since there's no quorum or the bloc has all the votes.
+pub fn votes_to_miss(quorum: Quorum, votes: Total, all: AllVotes) -> Int? {
+  require reaches(quorum, votes, all) and votes <= all
+  claim (result is none) == (quorum == 0 or votes == all)
+  claim if result is some(loss) {
+    0 < loss <= votes
+      and 1000 * (votes - loss) < quorum * (all - loss)
+      and 1000 * (votes - loss + 1) >= quorum * (all - loss + 1)
+  }
+
+  if quorum == 0 or votes == all { return none }
+  (1000 * votes - quorum * all) / (1000 - quorum) + 1
+}
+
 // As in "7.5% is 751 votes".
 pub fn describe(quorum: Quorum, all: AllVotes) -> Text {
   percent = if quorum % 10 == 0 { "{quorum / 10}" } else { "{quorum / 10}.{quorum % 10}" }

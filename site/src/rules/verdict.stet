@@ -1,5 +1,5 @@
 // Says in words how firm the result is.
-import ./closest { Contest, closest_contest, is_contest, withstands }
+import ./closest { Upset, is_upset, smallest_upset, withstands }
 import ./count { Count, Election, total }
 import ./figures { counted, listed }
 import ./rounds
@@ -95,34 +95,44 @@ pub spec fn reports_each_tie(details: [Text], tally: Tally) -> Bool {
   details.size == all.size + 1 and every i, tie in all { reports(details[i], tally, tie) }
 }
 
-// The words agree with the firmness, and give the contest's two sides. Its error is the same in the
+// The words agree with the firmness, and say who would lose and how. Its error is the same in the
 // headline and below it, and half of it, rounded up, is given for votes on the wrong list.
-pub spec fn tells_of(verdict: Verdict, tally: Tally, contest: Contest) -> Bool {
-  require is_contest(tally.count, contest)
+pub spec fn tells_of(verdict: Verdict, tally: Tally, upset: Upset) -> Bool {
+  require is_upset(tally.count, upset)
 
   verdict.headline.starts_with(if verdict.firmness == :close { "Close" } else { "Clear" })
-    and (if counted(contest.votes, "vote") returns error {
+    and (if counted(upset.votes(), "vote") returns error {
       verdict.headline.contains("an error of {error}")
     })
     and verdict.details.size == 3
-    and states_contest(verdict.details[0], tally, contest)
-    and (if counted((contest.votes + 1) / 2, "such vote") returns misplaced {
+    and states_upset(verdict.details[0], tally, upset)
+    and (if counted((upset.votes() + 1) / 2, "such vote") returns misplaced {
       verdict.details[2].ends_with(" at least {misplaced}.")
     })
 }
 
-pub spec fn states_contest(sentence: Str, tally: Tally, contest: Contest) -> Bool {
-  require is_contest(tally.count, contest)
+pub spec fn states_upset(sentence: Str, tally: Tally, upset: Upset) -> Bool {
+  require is_upset(tally.count, upset)
 
-  holder = rounds.contender(tally, contest.round, contest.holder).name
-  rival = rounds.contender(tally, contest.round, contest.rival).name
-  if figures.whole(contest.votes) returns amount {
-    sentence
-      == if contest.is_rivals_gain(tally.count) {
-        "With {amount} more, {rival} would catch up with {holder} for a seat."
-      } else {
-        "With {amount} fewer, {holder} would be caught by {rival} for a seat."
+  if figures.whole(upset.votes()) returns amount {
+    match upset {
+      :fall(fall) => {
+        holder = rounds.contender(tally, :among, fall.bloc).name
+        sentence == "With {amount} fewer, {holder} would miss the quorum and have no seat."
       }
+      :contest(contest) => {
+        holder = rounds.contender(tally, contest.round, contest.holder).name
+        rival = rounds.contender(tally, contest.round, contest.rival).name
+        sentence
+          == if contest.is_from_outside(tally.count) {
+            "With {amount} more, {rival} would reach the quorum and catch up with {holder} for a seat."
+          } else if contest.is_rivals_gain(tally.count) {
+            "With {amount} more, {rival} would catch up with {holder} for a seat."
+          } else {
+            "With {amount} fewer, {holder} would be caught by {rival} for a seat."
+          }
+      }
+    }
   }
 }
 
@@ -141,8 +151,8 @@ pub fn Verdict.new(tally: Tally) -> Verdict {
   // It's close just if the smallest error that changes the result is small.
   spec is_unopposed = tally.blocs.size == 1 and tally.blocs[0].size == 1
   claim if result.firmness is :close | :clear {
-    match closest_contest(tally.count) {
-      some(contest) => (result.firmness == :close) == is_small(tally.count.election, contest.votes)
+    match smallest_upset(tally.count) {
+      some(upset) => (result.firmness == :close) == is_small(tally.count.election, upset.votes())
       none => result.firmness == :clear and is_unopposed
     }
   }
@@ -154,8 +164,8 @@ pub fn Verdict.new(tally: Tally) -> Verdict {
     }
   }
 
-  claim if result.firmness is (:close | :clear) and closest_contest(tally.count) is some(contest) {
-    tells_of(result, tally, contest)
+  claim if result.firmness is (:close | :clear) and smallest_upset(tally.count) is some(upset) {
+    tells_of(result, tally, upset)
   }
 
   claim never panics
@@ -163,10 +173,10 @@ pub fn Verdict.new(tally: Tally) -> Verdict {
 
   if tally.count.open() > 0 { return tied(tally) }
   if not tally.is_finished { return provisional }
-  contest = closest_contest(tally.count)
+  upset = smallest_upset(tally.count)
     else return Verdict { firmness: :clear, headline: "Only one list is standing.", details: [] }
 
-  contested(tally, contest)
+  contested(tally, upset)
 }
 
 // Nobody is told that a sheet is close or clear while any of its votes are blank.
@@ -178,19 +188,19 @@ pub proof fn unfinished_sheet_is_never_judged(sheet: Sheet, row: Size) {
   }
 }
 
-fn contested(tally: Tally, contest: Contest) -> Verdict {
-  proved require is_contest(tally.count, contest) and contest.votes > 0
-  claim tells_of(result, tally, contest)
+fn contested(tally: Tally, upset: Upset) -> Verdict {
+  proved require is_upset(tally.count, upset) and upset.votes() > 0
+  claim tells_of(result, tally, upset)
 
-  error = counted(contest.votes, "vote")
-  misplaced = counted(contest.votes.ceil_div(2), "such vote")
+  error = counted(upset.votes(), "vote")
+  misplaced = counted(upset.votes().ceil_div(2), "such vote")
   stake = if tally.has_candidates() { "the lists’ seats" } else { "the result" }
   details: List<Text> = [
-    describe_contest(tally, contest),
+    describe_upset(tally, upset),
     "No smaller error moves a seat, however it’s spread over the lists.",
     "A vote for the wrong list counts twice, so it takes at least {misplaced}.",
   ]
-  if contest.votes <= small_error(tally) {
+  if upset.votes() <= small_error(tally) {
     Verdict {
       firmness: :close,
       headline: "Close: an error of {error} could change {stake}.",
@@ -205,17 +215,27 @@ fn contested(tally: Tally, contest: Contest) -> Verdict {
   }
 }
 
-fn describe_contest(tally: Tally, contest: Contest) -> Text {
-  proved require is_contest(tally.count, contest)
-  claim states_contest(result, tally, contest)
+fn describe_upset(tally: Tally, upset: Upset) -> Text {
+  proved require is_upset(tally.count, upset)
+  claim states_upset(result, tally, upset)
 
-  holder = rounds.contender(tally, contest.round, contest.holder).name
-  rival = rounds.contender(tally, contest.round, contest.rival).name
-  amount = figures.whole(contest.votes)
-  if contest.is_rivals_gain(tally.count) {
-    "With {amount} more, {rival} would catch up with {holder} for a seat."
-  } else {
-    "With {amount} fewer, {holder} would be caught by {rival} for a seat."
+  amount = figures.whole(upset.votes())
+  match upset {
+    :fall(fall) => {
+      holder = rounds.contender(tally, :among, fall.bloc).name
+      "With {amount} fewer, {holder} would miss the quorum and have no seat."
+    }
+    :contest(contest) => {
+      holder = rounds.contender(tally, contest.round, contest.holder).name
+      rival = rounds.contender(tally, contest.round, contest.rival).name
+      if contest.is_from_outside(tally.count) {
+        "With {amount} more, {rival} would reach the quorum and catch up with {holder} for a seat."
+      } else if contest.is_rivals_gain(tally.count) {
+        "With {amount} more, {rival} would catch up with {holder} for a seat."
+      } else {
+        "With {amount} fewer, {holder} would be caught by {rival} for a seat."
+      }
+    }
   }
 }
 

@@ -176,3 +176,31 @@ fn recounted(small: SmallElection, round: Int, contender: Int, change: Int) -> L
 
   plain_rounds(small.method, small.seats, blocs)[round].sure
 }
+
+fn told(votes: [Int], quorum: Str, allied: [Int] = []) -> List<Text> {
+  names = ["Nord", "Ost", "Süd", "West"]
+  entries = List.filled_by(votes.size, row => Entry {
+    name: names[row],
+    votes: "{votes[row]}",
+    alliance: if allied.has(row) { some(0) } else { none },
+    color: 0,
+  })
+
+  verdict = Verdict(tally_of(Sheet { seats: "30", quorum, entries }))
+  [verdict.headline, verdict.details[0]]
+}
+
+test "the verdict says when it's the quorum that an error would decide" {
+  expect told([5000, 2950, 1600, 450], "5") == [
+    "Close: an error of 53 votes could change the result.",
+    "With 53 more, West would reach the quorum and catch up with Nord for a seat.",
+  ]
+  expect told([5000, 3000, 1500, 500], "5") == [
+    "Close: an error of 1 vote could change the result.",
+    "With 1 fewer, West would miss the quorum and have no seat.",
+  ]
+
+  // 1’998 of 9’994 is below 20%, and 1’999 of 9’995 is just 20%.
+  expect told([5000, 2996, 1600, 404], "20", allied: [2, 3])[1]
+    == "With 6 fewer, Alliance A would miss the quorum and have no seat."
+}

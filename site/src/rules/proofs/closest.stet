@@ -1,81 +1,102 @@
 part of closest
 
 // If these two have a contest, it's no closer than `closest`.
-spec fn is_covered(split: Split, holder: Size, rival: Size, closest: Contest?) -> Bool {
-  require holder < split.shares.size and rival < split.shares.size
+spec fn is_covered(
+  count: Count,
+  round: Round,
+  holder: Size,
+  rival: Size,
+  closest: Contest?,
+) -> Bool {
+  require count.has(round)
 
-  held = split.shares[holder]
-  if holder == rival or held.seats == 0 { return true }
-  last = split.method.quotient(held.votes, held.seats - 1)
-  closest is some(best) and best.votes <= distance(last, split.shares[rival].next(split.method))
+  if not are_rivals(count.split(round), holder, rival) { return true }
+  closest is some(best) and best.votes <= votes_between(count, round, holder, rival)
 }
 
-spec fn is_no_closer(split: Split, closest: Contest?) -> Bool {
-  every i in 0..split.shares.size {
-    every j in 0..split.shares.size { is_covered(split, i, j, closest) }
+spec fn is_no_closer(count: Count, round: Round, closest: Contest?) -> Bool {
+  require count.has(round)
+
+  every i in 0..count.split(round).shares.size {
+    every j in 0..count.split(round).shares.size { is_covered(count, round, i, j, closest) }
   }
 }
 
-proof fn smaller_errors_are_harmless(count: Count, closest: Contest?) {
-  require is_no_closer(count.among, closest)
-  require every inner in count.within { is_no_closer(inner, closest) }
-  claim if closest is some(contest) { withstands(count, contest.votes - 1) }
+spec fn has_no_fall_within(count: Count, error: Int) -> Bool {
+  every bloc in 0..count.within.size {
+    if fall_of(count, bloc) is some(fall) { error < fall.votes }
+  }
+}
 
-  if closest is some(contest) {
-    prove every other: Count {
-      every at: Position {
-        if count.election.has(at) and is_within(count.election, other.election, contest.votes - 1) {
-          other.seats(at) >= count.seats(at)
-        }
+proof fn smaller_errors_are_harmless(count: Count, contest: Contest, error: Int) {
+  require is_no_closer(count, :among, contest)
+  require every bloc in 0..count.within.size { is_no_closer(count, :within(bloc), contest) }
+  require error < contest.votes and has_no_fall_within(count, error)
+  claim withstands(count, error)
+
+  prove every other: Count {
+    every at: Position {
+      if count.election.has(at) and is_within(count.election, other.election, error) {
+        other.seats(at) >= count.seats(at)
       }
-    } by {
-      list_keeps_seats(count, other, at, contest)
     }
+  } by {
+    list_keeps_seats(count, other, at, contest, error)
   }
 }
 
-proof fn list_keeps_seats(count: Count, other: Count, at: Position, contest: Contest) {
+proof fn list_keeps_seats(count: Count, other: Count, at: Position, contest: Contest, error: Int) {
   require count.election.has(at)
-  require is_no_closer(count.among, contest) and is_no_closer(count.within[at.bloc], contest)
-  require is_within(count.election, other.election, contest.votes - 1)
+  require is_no_closer(count, :among, contest) and is_no_closer(count, :within(at.bloc), contest)
+  require error < contest.votes and has_no_fall_within(count, error)
+  require is_within(count.election, other.election, error)
   claim other.seats(at) >= count.seats(at)
 
   (was, now) = (count.election.blocs, other.election.blocs)
-  prove every i in 0..was.size {
-    shift(count.among, other.among, i) <= errors(was[i], now[i]).sum()
-  } by {
-    total_moves_less(was[i], now[i], was[i].size)
-  }
-
+  (before, after) = (count.within[at.bloc], other.within[at.bloc])
+  errors_move_totals_less(count.election, other.election, error)
+  bloc_keeps_seats(count, other, at.bloc, contest, error)
   two_terms(bloc_errors(count.election, other.election), at.bloc)
-  share_keeps_seats(count.among, other.among, at.bloc, contest)
   two_terms(errors(was[at.bloc], now[at.bloc]), at.member)
-  share_keeps_seats(count.within[at.bloc], other.within[at.bloc], at.member, contest)
+  if count.seats(at) > 0 {
+    prove every i in 0..before.shares.size {
+      i == at.member or still_leads(before, after, at.member, i)
+    } by {
+      if i != at.member {
+        prove is_covered(count, :within(at.bloc), at.member, i, contest)
+        stays_ahead(
+          last_won(before, at.member),
+          challenge(count, :within(at.bloc), i),
+          before.method.quotient(after.shares[at.member].votes, count.seats(at) - 1),
+          before.method.quotient(after.shares[i].votes, before.shares[i].seats),
+        )
+      }
+    }
+
+    share_keeps_seats(before, after, at.member)
+  }
 }
 
-spec fn shift(before: Split, after: Split, at: Size) -> Int {
-  require at < before.shares.size and at < after.shares.size
+// With their new votes, the holder's last quotient still beats the rival's next.
+spec fn still_leads(before: Split, after: Split, holder: Size, rival: Size) -> Bool {
+  require are_rivals(before, holder, rival) and after.shares.size == before.shares.size
 
-  (before.shares[at].votes - after.shares[at].votes).abs()
+  before.method.quotient(after.shares[holder].votes, before.shares[holder].seats - 1)
+    .beats(before.method.quotient(after.shares[rival].votes, before.shares[rival].seats))
 }
 
-// The holder's last quotient still beats each rival's next. If it missed out all the same, too few
-// quotients would reach the bar to fill the seats.
-proof fn share_keeps_seats(before: Split, after: Split, at: Size, contest: Contest) {
+// If the holder missed out all the same, too few quotients would reach the bar to fill the seats.
+proof fn share_keeps_seats(before: Split, after: Split, at: Size) {
   require after.method == before.method and after.seats >= before.seats
   require at < before.shares.size and after.shares.size == before.shares.size
-  require is_no_closer(before, contest)
-  require every i in 0..before.shares.size {
-    i == at or shift(before, after, at) + shift(before, after, i) < contest.votes
-  }
-
-  require before.shares.size > 1 or before.shares[at].seats == 0 or after.shares[at].votes > 0
+  require before.shares[at].seats > 0
+  require every i in 0..before.shares.size { i == at or still_leads(before, after, at, i) }
+  require before.shares.size > 1 or after.shares[at].votes > 0
   claim after.shares[at].seats >= before.shares[at].seats
 
   method = before.method
   if after.shares[at].seats < before.shares[at].seats {
-    held = before.shares[at]
-    last = method.quotient(after.shares[at].votes, held.seats - 1)
+    last = method.quotient(after.shares[at].votes, before.shares[at].seats - 1)
     is_at_least(after.shares[at].next(method), last)
     prove every i in 0..after.shares.size {
       i == at
@@ -83,13 +104,6 @@ proof fn share_keeps_seats(before: Split, after: Split, at: Size, contest: Conte
           and reach(method, after.shares[i], after.bar) <= before.shares[i].seats)
     } by {
       if i != at {
-        next = method.quotient(after.shares[i].votes, before.shares[i].seats)
-        stays_ahead(
-          method.quotient(held.votes, held.seats - 1),
-          before.shares[i].next(method),
-          last,
-          next,
-        )
         stops_short(method, after.shares[i], before.shares[i], after.bar)
       }
     }

@@ -1,116 +1,138 @@
 part of closest
 
-spec fn is_measured(split: Split, contest: Contest) -> Bool {
-  if not are_rivals(split, contest.holder, contest.rival) { return false }
-  held = split.shares[contest.holder]
-  last = split.method.quotient(held.votes, held.seats - 1)
-  contest.votes == distance(last, split.shares[contest.rival].next(split.method))
+spec fn is_measured(count: Count, contest: Contest) -> Bool {
+  is_contest(count, contest)
+    and contest.votes == votes_between(count, contest.round, contest.holder, contest.rival)
 }
 
-spec fn is_better_find(known: Contest?, round: Round, split: Split, found: Contest?) -> Bool {
+spec fn is_better_find(known: Contest?, count: Count, round: Round, found: Contest?) -> Bool {
   found is some(now)
     and now.round == round
-    and is_measured(split, now)
+    and is_measured(count, now)
     and (if known is some(was) { now.votes < was.votes })
 }
 
 // If these two have a contest that takes the same votes as `closest`, its exact gap is no smaller.
-spec fn is_ahead(split: Split, round: Round, holder: Size, rival: Size, closest: Contest?) -> Bool {
+spec fn is_ahead(count: Count, round: Round, holder: Size, rival: Size, closest: Contest?) -> Bool {
   best = closest else return true
   if best.round == round
-      and is_measured(split, best)
-      and is_measured(split, Contest { ..best, holder, rival }) {
-    not gap_between(split, holder, rival).is_below(gap_between(split, best.holder, best.rival))
+      and is_measured(count, best)
+      and is_measured(count, Contest { ..best, holder, rival }) {
+    not gap_between(count, round, holder, rival)
+      .is_below(gap_between(count, round, best.holder, best.rival))
   } else {
     true
   }
 }
 
-spec fn is_ahead_of_all(split: Split, round: Round, closest: Contest?) -> Bool {
-  every i in 0..split.shares.size {
-    every j in 0..split.shares.size { is_ahead(split, round, i, j, closest) }
+spec fn is_ahead_of_all(count: Count, round: Round, closest: Contest?) -> Bool {
+  require count.has(round)
+
+  every i in 0..count.split(round).shares.size {
+    every j in 0..count.split(round).shares.size { is_ahead(count, round, i, j, closest) }
   }
 }
 
-spec fn is_narrowest(split: Split, contest: Contest) -> Bool {
-  is_measured(split, contest)
-    and is_no_closer(split, contest)
-    and is_ahead_of_all(split, contest.round, contest)
+spec fn is_narrowest(count: Count, contest: Contest) -> Bool {
+  is_measured(count, contest)
+    and is_no_closer(count, contest.round, contest)
+    and is_ahead_of_all(count, contest.round, contest)
 }
 
 // A contest within a bloc is only chosen if its error is too small to move a seat among the blocs.
 spec fn is_closest(count: Count, contest: Contest) -> Bool {
-  count.has(contest.round)
-    and is_narrowest(count.split(contest.round), contest)
+  is_narrowest(count, contest)
     and (contest.round == :among
-      or is_no_closer(count.among, Contest { ..contest, votes: contest.votes + 1 }))
+      or is_no_closer(count, :among, Contest { ..contest, votes: contest.votes + 1 }))
 }
 
-proof fn stays_the_narrowest(split: Split, closest: Contest?, contest: Contest) {
-  require is_measured(split, contest)
+proof fn stays_the_narrowest(count: Count, closest: Contest?, contest: Contest) {
+  require is_measured(count, contest)
   require if closest is some(best) {
-    (best.round != contest.round or is_measured(split, best)) and is_closer(split, contest, best)
+    (best.round != contest.round or is_measured(count, best)) and is_closer(count, contest, best)
   }
 
-  claim every i in 0..split.shares.size {
-    every j in 0..split.shares.size {
-      if is_covered(split, i, j, closest) and is_ahead(split, contest.round, i, j, closest) {
-        is_ahead(split, contest.round, i, j, contest)
+  spec round = contest.round
+  claim every i in 0..count.split(round).shares.size {
+    every j in 0..count.split(round).shares.size {
+      if is_covered(count, round, i, j, closest) and is_ahead(count, round, i, j, closest) {
+        is_ahead(count, round, i, j, contest)
       }
     }
   }
 }
 
-proof fn closest_is_enough(count: Count, closest: Contest?) {
-  require if closest is some(contest) { is_closest(count, contest) }
-  claim if closest is some(contest) { contest.votes > 0 }
-  claim if closest is some(contest) and count.open() == 0 { is_enough(count, contest) }
+proof fn closest_is_enough(count: Count, contest: Contest) {
+  require is_closest(count, contest) and has_no_fall_within(count, contest.votes)
+  claim contest.votes > 0
+  claim if count.open() == 0 { is_enough(count, contest) }
 
-  if closest is some(contest) {
-    split = count.split(contest.round)
-    held = split.shares[contest.holder]
-    last = split.method.quotient(held.votes, held.seats - 1)
-    next = split.shares[contest.rival].next(split.method)
-    order_is_transitive(last, split.bar, next)
-    distance_closes_gap(last, next)
-    if count.open() == 0 {
-      prove every other: Count {
-        if has_error(count, other, contest) {
-          other.split(contest.round).shares[contest.holder].seats < held.seats
-        }
-      } by {
-        error_costs_holder(count, other, contest)
+  split = count.split(contest.round)
+  last = last_won(split, contest.holder)
+  order_is_transitive(last, split.bar, split.shares[contest.rival].next(split.method))
+  distance_closes_gap(last, challenge(count, contest.round, contest.rival))
+  if count.open() == 0 {
+    prove every other: Count {
+      if has_error(count, other, contest) {
+        other.split(contest.round).shares[contest.holder].seats < split.shares[contest.holder].seats
       }
+    } by {
+      error_costs_holder(count, other, contest)
     }
   }
+}
+
+// Those who have seats compete with the same votes as before, apart from the one at this position.
+spec fn keeps_other_holders(before: Split, after: Split, at: Size) -> Bool {
+  after.method == before.method
+    and after.seats <= before.seats
+    and after.shares.size == before.shares.size
+    and every i, share in before.shares {
+      i == at or share.seats == 0 or after.shares[i].votes == share.votes
+    }
 }
 
 proof fn error_costs_holder(count: Count, other: Count, contest: Contest) {
   require is_closest(count, contest) and contest.votes > 0 and count.open() == 0
-  require has_error(count, other, contest)
+  require has_no_fall_within(count, contest.votes) and has_error(count, other, contest)
   claim other.split(contest.round).shares[contest.holder].seats
     < count.split(contest.round).shares[contest.holder].seats
 
   (before, after) = (count.split(contest.round), other.split(contest.round))
+  is_gain = contest.is_rivals_gain(count)
+  at = if is_gain { contest.rival } else { contest.holder }
+  change = if is_gain { contest.votes } else { -contest.votes }
   prove count.among.open == 0 and before.open == 0
   if contest.round is :within(bloc) {
     // Every bloc keeps its seats, so this one has no more to share than it had.
+    shift_moves_one_total(count.election, other.election, bloc, change)
     prove every i in 0..count.among.shares.size {
       i == bloc or other.among.shares[i].seats >= count.among.shares[i].seats
     } by {
       if i != bloc {
-        share_keeps_seats(count.among, other.among, i, Contest {
-          ..contest,
-          votes: contest.votes + 1,
-        })
+        bloc_keeps_seats(
+          count,
+          other,
+          i,
+          Contest { ..contest, votes: contest.votes + 1 },
+          contest.votes,
+        )
       }
     }
 
     gains_at_a_cost(count.among, other.among, bloc)
+  } else {
+    // Nobody who has a seat falls below the quorum.
+    shift_moves_one_total(count.election, other.election, at, change)
+    prove every i, share in before.shares {
+      share.seats == 0 or (not count.election.shuts_out(i) and not other.election.shuts_out(i))
+    } by {
+      if share.seats > 0 { holder_stays_in(count, other, i, contest, contest.votes) }
+    }
   }
 
-  if contest.is_rivals_gain(count) {
-    gain_costs_holder(before, after, contest)
+  if is_gain {
+    gain_costs_holder(count, after, contest)
   } else {
     loss_costs_holder(before, after, contest)
   }
@@ -118,10 +140,15 @@ proof fn error_costs_holder(count: Count, other: Count, contest: Contest) {
 
 // No seat has a lower quotient than the holder's last. So if the holder kept that one, everybody
 // would keep theirs, and the rival would have one more than there are.
-proof fn gain_costs_holder(before: Split, after: Split, contest: Contest) {
-  require is_narrowest(before, contest) and before.open == 0 and after.seats <= before.seats
-  require before.shares[contest.rival].seats < before.shares[contest.holder].seats
-  require is_shifted(before, after, contest.rival, contest.votes)
+proof fn gain_costs_holder(count: Count, after: Split, contest: Contest) {
+  require is_narrowest(count, contest) and contest.is_rivals_gain(count)
+
+  spec before = count.split(contest.round)
+  spec next = challenge(count, contest.round, contest.rival)
+
+  require before.open == 0 and keeps_other_holders(before, after, contest.rival)
+  require after.shares[contest.rival].votes == next.votes + contest.votes
+
   claim after.shares[contest.holder].seats < before.shares[contest.holder].seats
 
   (method, held, rival) =
@@ -130,14 +157,14 @@ proof fn gain_costs_holder(before: Split, after: Split, contest: Contest) {
   raised = method.quotient(after.shares[contest.rival].votes, rival.seats)
   if after.shares[contest.holder].seats >= held.seats {
     against_bar(method, after.shares[contest.holder], after.bar, held.seats - 1)
-    distance_closes_gap(last, rival.next(method))
+    distance_closes_gap(last, next)
     order_is_transitive(raised, last, after.bar)
     against_bar(method, after.shares[contest.rival], after.bar, rival.seats)
     prove every i, share in before.shares {
       i == contest.rival or after.shares[i].seats >= share.seats
     } by {
       if are_rivals(before, i, contest.rival) {
-        holder_is_last(before, contest, i)
+        holder_is_last(count, contest, i)
         order_is_transitive(method.quotient(share.votes, share.seats - 1), last, after.bar)
       }
     }
@@ -148,9 +175,12 @@ proof fn gain_costs_holder(before: Split, after: Split, contest: Contest) {
 
 // If the holder kept its seat, the bar would have fallen below the rival's next quotient.
 proof fn loss_costs_holder(before: Split, after: Split, contest: Contest) {
-  require is_measured(before, contest) and before.open == 0 and after.seats <= before.seats
+  require are_rivals(before, contest.holder, contest.rival) and before.open == 0
+  require contest.votes
+    == distance(last_won(before, contest.holder), before.shares[contest.rival].next(before.method))
   require before.shares[contest.rival].seats >= before.shares[contest.holder].seats
-  require is_shifted(before, after, contest.holder, -contest.votes)
+  require keeps_other_holders(before, after, contest.holder)
+  require after.shares[contest.holder].votes == before.shares[contest.holder].votes - contest.votes
   claim after.shares[contest.holder].seats < before.shares[contest.holder].seats
 
   (method, held, rival) =
@@ -182,27 +212,24 @@ proof fn gains_at_a_cost(before: Split, after: Split, at: Size) {
 }
 
 // A seat with a lower quotient than the holder's would have been the closer contest.
-proof fn holder_is_last(split: Split, contest: Contest, at: Size) {
-  require is_narrowest(split, contest) and are_rivals(split, at, contest.rival)
+proof fn holder_is_last(count: Count, contest: Contest, at: Size) {
+  require is_narrowest(count, contest) and contest.is_rivals_gain(count)
+  require are_rivals(count.split(contest.round), at, contest.rival)
 
-  spec held = split.shares[contest.holder]
-  spec last = split.method.quotient(held.votes, held.seats - 1)
-  spec other = split.method.quotient(split.shares[at].votes, split.shares[at].seats - 1)
-
-  require split.shares[contest.rival].seats < held.seats
-
+  spec last = last_won(count.split(contest.round), contest.holder)
+  spec other = last_won(count.split(contest.round), at)
   claim not last.beats(other)
 
-  next = split.shares[contest.rival].next(split.method)
   if last.beats(other) {
-    near = gap_between(split, at, contest.rival)
-    far = gap_between(split, contest.holder, contest.rival)
-    lower_is_nearer(last, other, next, near, far)
+    near = gap_between(count, contest.round, at, contest.rival)
+    far = gap_between(count, contest.round, contest.holder, contest.rival)
+    lower_is_nearer(last, other, challenge(count, contest.round, contest.rival), near, far)
   }
 }
 
 proof fn lower_is_nearer(high: Quotient, low: Quotient, behind: Quotient, near: Gap, far: Gap) {
-  require high.beats(low) and low.beats(behind) and behind.divisor <= high.divisor
+  require high.beats(low) and behind.divisor <= high.divisor
+  require low.beats(behind) or behind.divisor <= low.divisor
   require near == Gap(low, behind) and far == Gap(high, behind)
   claim near.is_below(far) and distance(low, behind) <= distance(high, behind)
 
