@@ -1,7 +1,10 @@
 import codec
 import json
 import test_tabs { BrowserTab, css, open_tab, wait }
-import ./steps { elected, five_seats, open_count, open_sheet }
+import ./steps {
+  elected, five_seats, legend, open_count, open_sheet, seats_with_quorum, seats_without_quorum,
+  thirty_seats,
+}
 
 with test_tabs
 
@@ -34,11 +37,24 @@ test "candidates and additional votes outlast a crash" {
   expect tab.is_visible("Close: Caduff leads Dupont by 6 votes for Nord’s last seat.")
 }
 
+test "a quorum outlasts a reload, and entering it is one step to undo" {
+  tab = open_sheet(thirty_seats(""))
+  for typed in ["1", "", "5"] { tab.type("Quorum in %", typed) }
+  tab.click("Undo")
+  expect tab.value("Quorum in %") == "" and legend(tab) == seats_without_quorum
+  tab.click("Redo")
+  tab.reload()
+  expect tab.value("Quorum in %") == "5" and legend(tab) == seats_with_quorum
+  for button in ["New count", "Replace"] { tab.click(button) }
+  expect tab.value("Quorum in %") == ""
+}
+
 // Each way in which the sheet can be changed.
 type Edit =
   | title
   | seats
   | method
+  | quorum
   | name
   | votes
   | alliance
@@ -56,6 +72,7 @@ fn make(tab: BrowserTab, change: Edit) {
     :title => tab.type("Election", "Our commune")
     :seats => tab.type("Seats to fill", "9")
     :method => tab.type("Method", "Sainte-Laguë")
+    :quorum => tab.type("Quorum in %", "7,5")
     :name => tab.type("Name of list 2", "Nord")
     :votes => tab.type("Votes for list 2", "18x")
     :alliance => tab.type("Alliance of list 2", "A")
@@ -78,7 +95,7 @@ fn make(tab: BrowserTab, change: Edit) {
 
 // All that the form holds, whether or not it can be counted.
 fn form(tab: BrowserTab) -> List<Text> {
-  var labels: List<Text> = ["Election", "Seats to fill", "Method"]
+  var labels: List<Text> = ["Election", "Seats to fill", "Quorum in %", "Method"]
   for number in 1..=tab.count(css(".entry .votes")) {
     for field in ["Color of", "Name of", "Votes for", "Alliance of"] {
       labels.push("{field} list {number}")

@@ -1,5 +1,8 @@
 import test_tabs { css, open_tab }
-import ./steps { elected, example_seats, five_seats, legend, open_count, open_sheet }
+import ./steps {
+  elected, example_seats, five_seats, legend, open_count, open_sheet, seats_with_quorum,
+  seats_without_quorum, thirty_seats,
+}
 
 with test_tabs
 
@@ -79,4 +82,27 @@ test "a link or a save from before there were candidates opens with its figures"
 
   expect legend(tab) == "Ost 2, Nord 1" and tab.value("Votes for list 2") == "190"
   expect elected(tab) == ["Clear: it takes an error of 70 votes to change the result."]
+}
+
+test "a link carries the quorum" {
+  tab = open_sheet(thirty_seats("5"))
+  tab.click("Copy link")
+  link = tab.copied() else panic("nothing was copied")
+  other = open_tab("/#{link.cut('#').1 else ""}", browser: "phone")
+  expect other.value("Quorum in %") == "5" and legend(other) == seats_with_quorum
+}
+
+const before_quorum = `{"title":"","seats":"30","method":"hagenbach_bischoff","entries":[{"name":"Nord","votes":"5000","color":0,"candidates":[],"additional_votes":""},{"name":"Ost","votes":"3000","color":0,"candidates":[],"additional_votes":""},{"name":"Süd","votes":"1600","color":0,"candidates":[],"additional_votes":""},{"name":"West","votes":"","color":0,"candidates":[{"name":"Huber","votes":"350"}],"additional_votes":"50"}]}`
+
+test "a link or a save from before there was a quorum opens with none" {
+  tab = open_sheet(thirty_seats("5"))
+  if each(true, false) {
+    tab.visit("/#count={codec.base64_url(before_quorum)}")
+    tab.click("Replace")
+  } else {
+    tab.store(:unsent, "sheet", before_quorum)
+    tab.reload()
+  }
+
+  expect tab.value("Quorum in %") == "" and legend(tab) == seats_without_quorum
 }

@@ -59,6 +59,23 @@ pub fn four_seats() -> Sheet {
   }
 }
 
+// With a quorum of 5, West misses it, and its seat goes to Nord.
+pub fn thirty_seats(quorum: Str) -> Sheet {
+  Sheet {
+    seats: "30",
+    quorum,
+    entries: [
+      list_without("Nord", 5000),
+      list_without("Ost", 3000),
+      list_without("Süd", 1600),
+      list_without("West", 400),
+    ],
+  }
+}
+
+pub const seats_without_quorum = "Nord 15, Ost 9, Süd 5, West 1"
+pub const seats_with_quorum = "Nord 16, Ost 9, Süd 5, West 0"
+
 pub fn tally_of(sheet: Sheet) -> Tally {
   :counted(counted_sheet) = read_sheet(sheet) else panic("the sheet wasn't counted")
   counted_sheet

@@ -1,4 +1,5 @@
-.settings { display: grid; grid-template-columns: 5rem minmax(0, 1fr); gap: 0.6rem }
+.settings { display: grid; grid-template-columns: repeat(2, minmax(0, 1fr)); gap: 0.6rem }
+.method { grid-column: 1 / -1 }
 .entries { display: grid; gap: 0.35rem; outline: none }
 
 .entry {

@@ -1,6 +1,7 @@
 import icons { Icon }
 import ../desk
 import ../rules/figures
+import ../rules/quorum { read_quorum }
 import ../rules/quotient { Method, Votes }
 import ../rules/sheet { Color, Entry, letter }
 import ../rules/tally { read_party, read_seats }
@@ -44,6 +45,18 @@ pub view EntryForm() {
         />
       </label>
       <label>
+        "Quorum in %"
+        <input
+          id="quorum"
+          inputmode="decimal"
+          autocomplete="off"
+          placeholder="None"
+          aria-invalid={read_quorum(desk.current.quorum) is none}
+          value={desk.current.quorum}
+          on.input={desk.type_in("quorum", it => it.quorum = value)}
+        />
+      </label>
+      <label class="method">
         "Method"
         <select value={desk.current.method} on.change={desk.change(it => it.method = value)}>
           for method in Method.all { <option value={method.name}>{method.title}</option> }
@@ -63,7 +76,7 @@ pub view EntryForm() {
     <p class="note">
       "Enter each list’s party votes, which are its candidates’ votes plus its additional votes. "
       "Or enter those under Candidates, to see who is elected. "
-      "Lists with the same letter are allied. No quorum is applied, so leave out any list that missed yours."
+      "Lists with the same letter are allied."
     </p>
   </section>
 }
