@@ -295,6 +295,32 @@ pub fn Tally.total_votes(self) -> Int {
   @count.election.total_votes()
 }
 
+// The lists that miss the quorum, in the order of entry.
+pub fn Tally.below_quorum(self) -> List<Party> {
+  claim every party: Party {
+    result.has(party) == any i, members in @blocs { members.has(party) and @count.election.shuts_out(i) }
+  }
+  claim every i in 1..result.size { result[i - 1].number <= result[i].number }
+  claim never panics
+  claim terminates
+
+  var found = List<Party>()
+  for bloc, members in @blocs {
+    if @count.election.shuts_out(bloc) { found.extend(members) }
+  }
+
+  found.sorted_by(party => party.number)
+}
+
+pub fn Tally.quorum_line(self) -> Text? {
+  claim (result is none) == (@count.election.quorum == 0)
+
+  if @count.election.quorum == 0 { return none }
+  names = @below_quorum().map(party => party.name)
+  outcome = if names.is_empty() { "Every list reached it." } else { "{figures.listed(names)} missed it." }
+  "The quorum of {quorum.describe(@count.election.quorum, @count.election.total_votes())}. {outcome}"
+}
+
 pub fn Obstacle.advice(self) -> Text {
   limit = figures.whole(max_votes)
   rule = "must be a whole number up to {limit}, with no point or comma. An apostrophe or a space can only mark thousands."

@@ -7,8 +7,12 @@
 .is-close .amount { background: var(--close-wash); color: var(--primary-text); font-weight: 700 }
 .is-close .bar { background: var(--primary-text) }
 
-/* A phone has no room for the bars or the shares. */
+.below-quorum { display: block; color: var(--muted-foreground); font-size: 0.85em; white-space: normal }
+.share { display: none }
+
+/* A phone has no room for the bars or the shares, so a share that misses the quorum is in its mark. */
 @media screen and (max-width: 40rem) {
+  .share { display: inline }
   .track, .margins :global(tr > :nth-child(3)) { display: none }
   .margins :global(th), .margins :global(th *) { height: auto; text-align: inherit; white-space: normal }
   .margins :global(:is(th, td)) { padding-inline: 0.25rem }

@@ -17,6 +17,7 @@ data Line {
   votes: Int,
   seats: Int,
   seats_text: Text,
+  is_below_quorum: Bool,
   loss: Int?,
   gain: Int?,
 }
@@ -57,7 +58,15 @@ pub view Margins(tally: Tally) {
     <data_table.Table table={@table} label="Margins" cards={false} class="figures">
       view cell(line, field) {
         match field {
-          "name" => <Name name={line.name} colors={[line.color]}/>
+          "name" => {
+            <Name name={line.name} colors={[line.color]}/>
+            if line.is_below_quorum {
+              <span class="below-quorum">
+                <span class="share">" {figures.percent(line.votes, tally.total_votes())}"</span>
+                " " <span>"below the quorum"</span>
+              </span>
+            }
+          }
           "votes" => "{figures.whole(line.votes)}"
           "share" => "{figures.percent(line.votes, tally.total_votes())}"
           "seats" => <b>{line.seats_text}</b>
@@ -84,6 +93,9 @@ pub view Margins(tally: Tally) {
       "a seat outright, and a loss either costs one or leaves it to a tie-break. Margins of up to "
       "{figures.counted(@small, "vote")} are marked as close. That’s 0.1% of the votes, or three "
       "ballots on the wrong pile if that’s more."
+      if tally.count.election.quorum > 0 {
+        " The quorum moves with the total of the votes, and each margin allows for that."
+      }
       if tally.has_candidates() {
         " A gain is won by adding it to the list’s additional votes, or to any of its candidates."
       }
@@ -118,6 +130,7 @@ fn line_for(tally: Tally, at: Position) -> Line {
     votes: party.votes,
     seats: tally.count.seats(at),
     seats_text: tally.seats_text(at),
+    is_below_quorum: tally.count.election.shuts_out(at.bloc),
     loss: votes_to_lose(tally.count, at),
     gain: votes_to_gain(tally.count, at),
   }

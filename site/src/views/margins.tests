@@ -1,5 +1,5 @@
 import test_tabs { css, open_tab }
-import ../steps { five_seats, legend, open_count, open_sheet, rows }
+import ../steps { five_seats, legend, open_count, open_sheet, rows, show_on, thirty_seats }
 
 with test_tabs
 
@@ -56,4 +56,25 @@ test "a gain is won in the additional votes or by any candidate, and one vote le
   expect legend(tab) == "Nord 2, Ost 3, West 0"
   tab.type(field, "{votes + 1000}")
   expect legend(tab) == "Nord 2 or 3, Ost 2 or 3, West 0"
+}
+
+test "a list below the quorum keeps its votes and share, is marked, and has a margin that wins" {
+  tab = open_sheet(thirty_seats("5"))
+  show_on(tab, :desktop)
+  expect rows(tab, ".margins")[2..] == [
+    "Süd | 1’600 | 16.0% | 5 | −100 | +276",
+    "West below the quorum | 400 | 4.0% | 0 | has none | +106",
+  ]
+  expect tab.texts(css(".totals")) == ["30 seats · 10’000 votes · Hagenbach-Bischoff"]
+  tab.type("Votes for list 4", "505")
+  expect legend(tab) == "Nord 16, Ost 9, Süd 5, West 0" and tab.count(css(".below-quorum")) == 1
+  tab.type("Votes for list 4", "506")
+  expect legend(tab) == "Nord 15, Ost 9, Süd 5, West 1" and tab.count(css(".below-quorum")) == 0
+}
+
+test "on a phone, which has no column of shares, the mark gives the share" {
+  tab = open_sheet(thirty_seats("5"))
+  show_on(tab, :phone)
+  expect tab.texts(css(".below-quorum")) == ["4.0% below the quorum"]
+  expect not tab.overflows_horizontally(css("html, .margins .figures"))
 }

@@ -27,6 +27,7 @@ pub view Summary(council: Council) {
     }
     <VerdictBox verdict={Verdict(tally)}/>
     if second_verdict.of(council) is some(second) { <VerdictBox verdict={second}/> }
+    if tally.quorum_line() is some(line) { <p class="quorum">{line}</p> }
   </section>
 }
 

@@ -1,5 +1,7 @@
 import test_tabs { BrowserTab, css, open_tab }
-import ../steps { five_seats, four_seats, legend, open_count, open_sheet }
+import ../steps {
+  five_seats, four_seats, legend, list_with, open_count, open_sheet, rows, thirty_seats,
+}
 
 with test_tabs
 
@@ -220,4 +222,55 @@ test "two lists of one name each get their warnings" {
   vacant = "1 of Nord’s seats is vacant, since it has too few candidates."
   expect open_sheet(sheet).texts(css(".warning li"))
     == ["List 2 repeats the name Nord.", blank, blank, vacant, vacant]
+}
+
+fn quorum_line(tab: BrowserTab) -> Text { tab.texts(css(".verdict + .quorum")).join("") }
+
+test "a line gives the quorum in votes, and says who missed it" {
+  tab = open_sheet(thirty_seats("5"))
+  expect quorum_line(tab) == "The quorum of 5% is 500 votes. West missed it."
+  tab.type("Votes for list 3", "1500")
+  tab.type("Votes for list 4", "500")
+  expect legend(tab) == "Nord 16, Ost 9, Süd 4, West 1"
+  expect quorum_line(tab) == "The quorum of 5% is 500 votes. Every list reached it."
+  for typed in ["", "0"] {
+    tab.type("Quorum in %", typed)
+    expect not tab.has_text(css(".results"), "quorum")
+  }
+}
+
+test "the quorum in votes is rounded up" {
+  tab = open_sheet(thirty_seats("5"))
+  tab.type("Votes for list 3", "1601")
+  for typed in ["7,5", "7.5"] {
+    tab.type("Quorum in %", typed)
+    expect quorum_line(tab) == "The quorum of 7.5% is 751 votes. West missed it."
+  }
+
+  tab.type("Votes for list 3", "1600")
+  tab.type("Quorum in %", "20")
+  expect legend(tab) == "Nord 19, Ost 11, Süd 0, West 0"
+  expect quorum_line(tab) == "The quorum of 20% is 2’000 votes. Süd and West missed it."
+}
+
+test "those who missed the quorum are named in the order of entry, and not by alliance" {
+  tab = open_count(5, [
+    ("Tal", 10, 0), ("Nord", 900, 1), ("Berg", 30, none), ("Au", 0, 1), ("See", 60, 0),
+  ])
+  tab.type("Quorum in %", "7.1")
+  expect quorum_line(tab) == "The quorum of 7.1% is 71 votes. Tal, Berg and See missed it."
+}
+
+test "the candidates of a list below the quorum are substitutes" {
+  var sheet = thirty_seats("5")
+  sheet.entries[3] = list_with("West", [("Huber", 250), ("Imhof", 100)], 50)
+  tab = open_sheet(sheet)
+  expect rows(tab, ".slate-4") == ["1 | Huber | 250 | substitute", "2 | Imhof | 100 | substitute"]
+  expect tab.texts(css(".account"))
+    == ["0 elected + 0 awaiting a tie-break + 0 vacant + 30 on lists without candidates = 30 seats"]
+  tab.type("Quorum in %", "")
+  expect rows(tab, ".slate-4") == ["1 | Huber | 250 | elected", "2 | Imhof | 100 | substitute"]
+  tab.click("Candidates of list 4")
+  tab.type("Votes for candidate 2 of list 4", "")
+  expect tab.texts(css(".verdict p")) == ["Enter 0 where there were no votes."]
 }
