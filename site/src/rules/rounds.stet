@@ -11,18 +11,30 @@ pub fn alliances(tally: Tally) -> List<Size> {
   List.filled_by(tally.blocs.size, bloc => Size(bloc)).filter(bloc => tally.blocs[bloc].size > 1)
 }
 
+// An alliance that misses the quorum has no round of its own.
 pub fn all(tally: Tally) -> List<Round> {
   claim result.has(:among) and every round in result { tally.count.has(round) }
-  claim every bloc, members in tally.blocs { result.has(:within(bloc)) == (members.size > 1) }
+  claim every bloc, members in tally.blocs { result.has(:within(bloc)) == (members.size > 1 and not tally.count.election.shuts_out(bloc)) }
 
   var rounds: List<Round> = [:among]
-  for bloc in alliances(tally) { rounds.push(:within(bloc)) }
+  for bloc in alliances(tally) {
+    if not tally.count.election.shuts_out(bloc) { rounds.push(:within(bloc)) }
+  }
+
   rounds
+}
+
+// The positions of those who have quotients in a round.
+pub fn entrants(tally: Tally, round: Round) -> List<Size> {
+  require tally.count.has(round)
+
+  List.filled_by(tally.count.split(round).shares.size, at => Size(at))
+    .filter(at => round != :among or not tally.count.election.shuts_out(at))
 }
 
 pub fn title(tally: Tally, round: Round) -> Text {
   match round {
-    :among if alliances(tally).is_empty() => "Among the lists"
+    :among if all(tally).size == 1 => "Among the lists"
     :among => "Among alliances"
     :within(bloc) => "Within {bloc_name(tally, bloc)}"
   }

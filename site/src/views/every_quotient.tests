@@ -1,5 +1,5 @@
 import test_tabs { css }
-import ../steps { open_count, rows }
+import ../steps { open_count, open_sheet, rows, thirty_seats }
 
 with test_tabs
 
@@ -76,4 +76,35 @@ test "many lists are spread over tables that fit on paper" {
   tab = open_count(1, List.filled_by(9, i => ("P{i + 1}", i + 1, none)))
   expect tab.texts(css(".round th")).join(" ") == "Step P1 P2 P3 P4 P5 Step P6 P7 P8 P9"
   expect rows(tab, ".steps ~ .steps")[1] == "÷ 1 | 6.00 | 7.00 | 8.00 | ✓ 9.00"
+}
+
+test "a list below the quorum has no quotients, and the worksheet leaves out its votes" {
+  var sheet = thirty_seats("5")
+  sheet.entries.swap(1, 3)
+  tab = open_sheet(sheet)
+  tab.click("Show 15 higher quotients")
+  expect rows(tab, ".ranking").size == 33 and not tab.has_text(css(".ranking"), "West")
+  for layout in ["Deciding quotients", "All divisors", "Swiss worksheet"] {
+    tab.click(layout)
+    expect tab.texts(css(".round th")) == ["Step", "Nord", "Süd", "Ost"]
+  }
+
+  expect tab.is_visible("The distribution number is 310, the next whole number above 9’600 ÷ 31.")
+  expect rows(tab, among) == [
+    "Votes | 5’000 | 1’600 | 3’000",
+    "First distribution | 16 | 5 | 9",
+    "Seats awarded | 16 | 5 | 9",
+  ]
+}
+
+test "an alliance below the quorum has no round, and one that reaches it has all its lists" {
+  tab = open_count(4, [("Nord", 60, 0), ("Ost", 900, none), ("Süd", 40, 0)])
+  tab.click("Within Alliance A")
+  tab.type("Quorum in %", "10")
+  expect tab.texts(css(".round th")) == ["Step", "Alliance A", "Ost", "Step", "Nord", "Süd"]
+  tab.type("Quorum in %", "10.1")
+  expect tab.texts(css(".round h3")) == ["Among the lists · 4 seats"]
+  expect tab.texts(css(".round th")) == ["Step", "Ost"]
+  expect tab.texts(css(".ranking [role=tab]")) == ["Among the lists"]
+  expect rows(tab, ".ranking")[0] == "1 | Ost | 900 ÷ 1 | 900.00 | won"
 }

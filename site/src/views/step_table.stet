@@ -26,7 +26,7 @@ fn columns_that_fit(split: Split, places: Int) -> Int {
 
 pub view StepTable(tally: Tally, round: Round, steps: List<Step>) {
   live places = working.decimal_places(steps)
-  live all = List.filled_by(tally.count.split(round).shares.size, at => Size(at))
+  live all = rounds.entrants(tally, round)
   live tables = @all.size.ceil_div(columns_that_fit(tally.count.split(round), @places))
   live width = @all.size.ceil_div(@tables)
 
