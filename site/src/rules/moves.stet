@@ -1,14 +1,14 @@
 // How the seats would move if the sheet were different.
 import ./sheet { Sheet }
-import ./tally { Party, Tally, read_sheet }
+import ./tally { Party, Reading, Tally, read_sheet }
 
 // Seats are in words, since they may hang on a tie-break, as in "2 or 3".
 pub data Move { party: Party, from: Text, to: Text }
 
 // Counts a changed copy of the sheet, just as if the change had been typed in.
-pub fn what_if(take sheet: Sheet, change: fn(edit Sheet)) -> Tally? {
+pub fn what_if(take sheet: Sheet, change: fn(edit Sheet)) -> Reading {
   change(edit sheet)
-  if read_sheet(sheet) is :counted(tally) { tally } else { none }
+  read_sheet(sheet)
 }
 
 // Lists are matched by their numbers, since the alliances may differ.

@@ -3,7 +3,7 @@ import ../desk
 import ../rules/moves { what_if }
 import ../rules/quotient { Method }
 import ../rules/rounds
-import ../rules/tally { Tally }
+import ../rules/tally { Reading, Tally }
 import ./move_list { MoveList }
 
 pub view OtherRules(tally: Tally) {
@@ -26,9 +26,16 @@ pub view OtherRules(tally: Tally) {
   </dl>
 }
 
-view Alternative(title: Str, tally: Tally, other: Tally?) {
-  after = other else return
-
-  <dt>{title}</dt>
-  <dd><MoveList all={moves.between(tally, after)}/></dd>
+view Alternative(title: Str, tally: Tally, other: Reading) {
+  match other {
+    :counted(after) => {
+      <dt>{title}</dt>
+      <dd><MoveList all={moves.between(tally, after)}/></dd>
+    }
+    :stopped(:all_below_quorum(_, _)) => {
+      <dt>{title}</dt>
+      <dd class="muted">"No list would reach the quorum"</dd>
+    }
+    :stopped(_) => {}
+  }
 }

@@ -24,10 +24,12 @@ pub view RecountDialog(tally: Tally, trial: Trial, on.close) {
           "Counted again with {votes} in place of {figures.whole(trial.votes)}. Your figures haven’t changed."
         </p>
       </hgroup>
-      if outcome is some(after) {
-        <Outcome before={tally} after={after}/>
-      } else {
-        <p>"No list would have a vote, so no seat would be awarded."</p>
+      match outcome {
+        :counted(after) => <Outcome before={tally} after={after}/>
+        :stopped(:all_below_quorum(_, _)) => <p>
+          "No list would reach the quorum, so no seat would be awarded."
+        </p>
+        :stopped(_) => <p>"No list would have a vote, so no seat would be awarded."</p>
       }
       <button class="primary" on.click={on.close()}>"Back to the count"</button>
     </div>

@@ -1,5 +1,5 @@
 import test_tabs { css, open_tab }
-import ../steps { example_seats, five_seats, legend, open_count, open_sheet }
+import ../steps { example_seats, five_seats, legend, open_count, open_sheet, thirty_seats }
 
 with test_tabs
 
@@ -47,4 +47,17 @@ test "a trial changes the party votes of a list with candidates, and names none 
   // This is more than its additional votes.
   tab.click("Try −500 for Ost")
   expect tab.texts(css("dialog li")) == ["Nord 3 → 3 or 4", "Ost 2 → 1 or 2"]
+}
+
+test "a trial has the same quorum, which it can bring a list up to" {
+  tab = open_sheet(thirty_seats("5"))
+  tab.click("Try +106 for West")
+  expect tab.texts(css("dialog li")) == ["Nord 16 → 15", "West 0 → 1"]
+}
+
+test "a trial can take the last list below the quorum" {
+  tab = open_count(3, List.filled_by(6, i => ("P{i}", if i == 0 { 125 } else { 100 }, none)))
+  tab.type("Quorum in %", "20")
+  tab.click("Try −1 for P0")
+  expect tab.is_visible("No list would reach the quorum, so no seat would be awarded.")
 }
