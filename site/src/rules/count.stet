@@ -179,6 +179,22 @@ pub fn Count.is_tied(self, at: Position) -> Bool {
   inner.is_next_in_line(at.member) and (inner.open > 0 or @among.is_tied(at.bloc))
 }
 
+// A list that's shut out has no seat, and no tie-break can give it one.
+pub proof fn shut_out_list_has_nothing(count: Count, at: Position) {
+  require count.election.has(at)
+    and count.election.has_votes()
+    and count.election.shuts_out(at.bloc)
+  claim count.seats(at) == 0 and not count.is_tied(at)
+  claim not count.among.is_next_in_line(at.bloc) and count.within[at.bloc].open == 0
+}
+
+// With no quorum, every bloc competes with all its votes.
+pub proof fn no_quorum_changes_nothing(election: Election) {
+  require election.quorum == 0
+  claim every i in 0..election.blocs.size { not election.shuts_out(i) }
+  claim election.competing_votes() == election.blocs.map(total)
+}
+
 pub fn Count.awarded(self) -> Int {
   claim result == @within.sum(inner => inner.shares.sum(share => share.seats))
   claim never panics

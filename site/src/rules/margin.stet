@@ -1,6 +1,7 @@
 // How far each list's votes are from winning or losing it a seat.
 import ./count { Bloc, Count, Election, Position, total }
-import ./quotient { Method, Quotient, Votes, max_votes }
+import ./outcomes { against_bar }
+import ./quotient { Method, Quotient, Votes, max_votes, order_is_transitive }
 import ./split { Share, Split, is_at_least, is_cut_at, reach, sum_of_reaches }
 
 part proofs/margin
@@ -87,12 +88,13 @@ fn fewest_votes_for(count: Count, at: Position, seats: Int) -> Int {
   low
 }
 
-// More votes never cost a list a seat, whether or not it's in an alliance.
+// More votes never cost a list a seat, whatever its alliance and the quorum.
 pub proof fn more_votes_never_hurt(before: Count, after: Count, at: Position) {
   require differ_only_at(before.election, after.election, at)
   require after.election.votes(at) >= before.election.votes(at)
   claim after.seats(at) >= before.seats(at)
 
+  rivals_can_only_drop_out(before.election, after.election, at)
   split_is_monotone(before.among, after.among, at.bloc)
   split_is_monotone(before.within[at.bloc], after.within[at.bloc], at.member)
 }

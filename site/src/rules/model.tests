@@ -17,10 +17,10 @@ type SeveralBlocs = List<SmallBloc> where 2 <= it.size <= 6
 
 // These are shares that a few votes often come to exactly.
 pub table SmallQuorum | tenths: Int | typed: Str {
-  fifth | 200 | "20"
-  eighth | 125 | "12,5"
-  tenth | 100 | "10.0"
-  twentieth | 50 | "5"
+  fifth               | 200         | "20"
+  eighth              | 125         | "12,5"
+  tenth               | 100         | "10.0"
+  twentieth           | 50          | "5"
 }
 
 pub data QuorumElection {

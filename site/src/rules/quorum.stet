@@ -25,7 +25,9 @@ pub fn in_votes(quorum: Quorum, all: AllVotes) -> Int {
 // The fewest extra votes with which a bloc reaches the quorum, which they raise too.
 pub fn shortfall(quorum: Quorum, votes: Total, all: AllVotes) -> Int {
   claim result >= 0
-  claim every gain: Size { (1000 * (votes + gain) >= quorum * (all + gain)) == (gain >= result) }
+  claim every gain: Size {
+    (1000 * (votes + gain) >= quorum * (all + gain)) == (gain >= result)
+  }
 
   if reaches(quorum, votes, all) { return 0 }
   (quorum * all - 1000 * votes).ceil_div(1000 - quorum)

@@ -14,21 +14,25 @@ pub fn alliances(tally: Tally) -> List<Size> {
 // An alliance that misses the quorum has no round of its own.
 pub fn all(tally: Tally) -> List<Round> {
   claim result.has(:among) and every round in result { tally.count.has(round) }
-  claim every bloc, members in tally.blocs { result.has(:within(bloc)) == (members.size > 1 and not tally.count.election.shuts_out(bloc)) }
-
-  var rounds: List<Round> = [:among]
-  for bloc in alliances(tally) {
-    if not tally.count.election.shuts_out(bloc) { rounds.push(:within(bloc)) }
+  claim every bloc, members in tally.blocs {
+    result.has(:within(bloc)) == (members.size > 1 and not tally.count.election.shuts_out(bloc))
   }
 
+  var rounds: List<Round> = [:among]
+  admitted = alliances(tally).filter(bloc => not tally.count.election.shuts_out(bloc))
+  for bloc in admitted { rounds.push(:within(bloc)) }
   rounds
 }
 
 // The positions of those who have quotients in a round.
 pub fn entrants(tally: Tally, round: Round) -> List<Size> {
   require tally.count.has(round)
+  claim every at in 0..tally.count.split(round).shares.size {
+    result.has(at) == not (round == :among and tally.count.election.shuts_out(at))
+  }
 
-  List.filled_by(tally.count.split(round).shares.size, at => Size(at))
+  List
+    .filled_by(tally.count.split(round).shares.size, at => Size(at))
     .filter(at => round != :among or not tally.count.election.shuts_out(at))
 }
 

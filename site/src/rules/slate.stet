@@ -1,5 +1,5 @@
 // Gives a list's seats to its candidates.
-import ./count { Position }
+import ./count { Position, shut_out_list_has_nothing }
 import ./outcomes { can_end_with }
 import ./quotient { Seats, Votes }
 import ./tally { Candidate, Party, Tally }
@@ -106,6 +106,14 @@ pub fn place_of(candidates: [Candidate], row: Size, seats: Seats, is_tied: Bool)
   }
 
   Place { row, name: own.name, votes: own.votes, rank: first, standing }
+}
+
+// Nobody on a list below the quorum is elected, or is left hoping.
+pub proof fn shut_out_candidates_are_substitutes(tally: Tally, slate: Slate) {
+  require slate.is_from(tally) and tally.count.election.shuts_out(slate.at.bloc)
+  claim every place in slate.places { place.standing == :substitute }
+
+  shut_out_list_has_nothing(tally.count, slate.at)
 }
 
 // The order of entry never decides a standing or a rank.

@@ -7,6 +7,8 @@ import ./quorum { AllVotes, Quorum, max_percent, read_quorum }
 import ./quotient { Seats, Votes, max_lists, max_seats, max_votes }
 import ./sheet { Alliance, Color, Entry, Sheet, alliance_name, max_candidates }
 
+part proofs/tally
+
 pub data Candidate { name: Text, votes: Votes }
 pub type Candidates = List<Candidate> where it.size <= max_candidates
 
@@ -63,6 +65,37 @@ pub spec fn party_votes(entry: Entry) -> Int? {
   if any text in counted_figures(entry) { read_votes(text) is none } { return none }
   sum = counted_figures(entry).sum(text => read_votes(text) else 0)
   if sum <= max_votes { sum } else { none }
+}
+
+pub spec fn all_votes(sheet: Sheet) -> Int { sheet.entries.sum(entry => party_votes(entry) else 0) }
+
+// The list's votes, with those of every other list that has its letter.
+pub spec fn joint_votes(sheet: Sheet, entry: Entry) -> Int {
+  if entry.alliance is none { return party_votes(entry) else 0 }
+  sheet.entries.sum(other => if other.alliance == entry.alliance {
+    party_votes(other) else 0
+  } else {
+    0
+  })
+}
+
+// The quorum is in tenths of a percent.
+pub spec fn misses_quorum(sheet: Sheet, entry: Entry) -> Bool {
+  opaque
+
+  1000 * joint_votes(sheet, entry) < (read_quorum(sheet.quorum) else 0) * all_votes(sheet)
+}
+
+// A list is shut out exactly when its votes, with its allies', are below the sheet's quorum.
+pub spec fn applies_quorum(sheet: Sheet, blocs: [List<Party>], election: Election) -> Bool {
+  election.blocs.size == blocs.size
+    and election.total_votes() == all_votes(sheet)
+    and every i, members in blocs {
+      every party in members {
+        1 <= party.number <= sheet.entries.size
+          and election.shuts_out(i) == misses_quorum(sheet, sheet.entries[party.number - 1])
+      }
+    }
 }
 
 // The party has just the entry's candidates, and is counted with their votes and the additional.
@@ -125,12 +158,15 @@ pub spec fn follows_alliances(blocs: [List<Party>]) -> Bool {
 }
 
 pub fn read_sheet(sheet: Sheet) -> Reading {
-  // The result is withheld just if a figure can't be read, a sum is too large or nobody has a vote.
+  // The result is withheld just if a figure can't be read, a sum is too large, nobody has a vote or
+  // nobody reaches the quorum.
   claim (result is :counted(_))
     == (not sheet.seats.is_blank()
       and read_seats(sheet.seats) is not none
+      and read_quorum(sheet.quorum) is not none
       and (every entry in sheet.entries { party_votes(entry) is not none })
-      and any entry in sheet.entries { party_votes(entry) != 0 })
+      and (any entry in sheet.entries { party_votes(entry) != 0 })
+      and any entry in sheet.entries { not misses_quorum(sheet, entry) })
   claim if result is :counted(tally) {
     tally.count.election.method == sheet.method
       and read_seats(sheet.seats) == tally.count.election.seats
@@ -139,6 +175,7 @@ pub fn read_sheet(sheet: Sheet) -> Reading {
         every party in members { is_entered(sheet, party) }
       })
       and has_every_row(tally.blocs, sheet.entries.size)
+      and applies_quorum(sheet, tally.blocs, tally.count.election)
       and tally.is_finished == every entry in sheet.entries {
         every text in counted_figures(entry) { not text.is_blank() }
       }
@@ -164,6 +201,7 @@ pub fn read_sheet(sheet: Sheet) -> Reading {
   blocs = form_blocs(parties)
   votes = blocs.map(members => Bloc(members.map(party => party.votes)))
   election = Election { method: sheet.method, seats, quorum, blocs: votes }
+  proof quorum_is_the_sheets(sheet, parties, blocs, election)
   if election.competing_votes().all(own => own == 0) {
     return :stopped(:all_below_quorum(quorum, election.total_votes()))
   }
@@ -242,17 +280,22 @@ fn form_blocs(parties: [Party]) -> List<List<Party>> {
     and has_every_row(result, parties.size)
     and has_no_repeats(result)
     and follows_alliances(result)
+  claim has_joint_votes(result, parties)
 
   var blocs = List<List<Party>>()
   for row, party in parties {
     invariant is_made_of(blocs, parties[..row])
     invariant has_every_row(blocs, row) and has_no_repeats(blocs)
     invariant follows_alliances(blocs)
+    invariant has_joint_votes(blocs, parties[..row])
 
     joined = blocs.find_where(members => members[0].alliance == party.alliance)
     if party.alliance is not none and joined is some(at) {
       blocs[at].push(party)
     } else {
+      prove party.alliance is none
+        or every earlier in parties[..row] { earlier.alliance != party.alliance }
+      prove party.alliance is none or allied_votes(parties[..row], party.alliance) == 0
       blocs.push([party])
     }
   }
@@ -298,8 +341,10 @@ pub fn Tally.total_votes(self) -> Int {
 // The lists that miss the quorum, in the order of entry.
 pub fn Tally.below_quorum(self) -> List<Party> {
   claim every party: Party {
-    result.has(party) == any i, members in @blocs { members.has(party) and @count.election.shuts_out(i) }
+    result.has(party)
+      == any i, members in @blocs { members.has(party) and @count.election.shuts_out(i) }
   }
+
   claim every i in 1..result.size { result[i - 1].number <= result[i].number }
   claim never panics
   claim terminates
@@ -317,7 +362,12 @@ pub fn Tally.quorum_line(self) -> Text? {
 
   if @count.election.quorum == 0 { return none }
   names = @below_quorum().map(party => party.name)
-  outcome = if names.is_empty() { "Every list reached it." } else { "{figures.listed(names)} missed it." }
+  outcome = if names.is_empty() {
+    "Every list reached it."
+  } else {
+    "{figures.listed(names)} missed it."
+  }
+
   "The quorum of {quorum.describe(@count.election.quorum, @count.election.total_votes())}. {outcome}"
 }
 

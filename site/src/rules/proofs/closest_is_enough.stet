@@ -223,6 +223,9 @@ proof fn holder_is_last(count: Count, contest: Contest, at: Size) {
   if last.beats(other) {
     near = gap_between(count, contest.round, at, contest.rival)
     far = gap_between(count, contest.round, contest.holder, contest.rival)
+    split = count.split(contest.round)
+    order_is_transitive(other, split.bar, split.shares[contest.rival].next(split.method))
+    if contest.is_from_outside(count) { prove split.shares[contest.rival].seats == 0 }
     lower_is_nearer(last, other, challenge(count, contest.round, contest.rival), near, far)
   }
 }

@@ -84,6 +84,9 @@ proof fn holder_stays_in(count: Count, other: Count, at: Size, contest: Contest,
       // votes.
       rival = if at == 0 { 1 } else { 0 }
       prove is_covered(count, :among, at, rival, contest)
+      prove total(a.blocs[rival]) == 0
+      prove shortfall_of(a, rival) <= votes
+      prove distance(last_won(count.among, at), challenge(count, :among, rival)) <= votes
       prove error <= votes
     }
 

@@ -40,13 +40,31 @@ proof fn one_recount_settles_a_side(count: Count, tried: Count, at: Position, se
   }
 }
 
-// A contender loses nothing when its votes grow, or when there are more seats to share. If it did,
-// the bar would have risen, and then too few quotients would reach the bar to fill the seats.
+// Extra votes raise the quorum, but by less than they raise their own bloc.
+proof fn rivals_can_only_drop_out(before: Election, after: Election, at: Position) {
+  require differ_only_at(before, after, at) and after.votes(at) >= before.votes(at)
+  claim total(after.blocs[at.bloc]) >= total(before.blocs[at.bloc])
+  claim if after.shuts_out(at.bloc) { before.shuts_out(at.bloc) }
+  claim every i in 0..before.blocs.size {
+    if i != at.bloc and before.shuts_out(i) { after.shuts_out(i) }
+  }
+
+  gain = after.votes(at) - before.votes(at)
+  prove total(after.blocs[at.bloc]) == total(before.blocs[at.bloc]) + gain
+  prove after.total_votes() == before.total_votes() + gain
+  prove 0
+    <= after.quorum * after.total_votes() - before.quorum * before.total_votes()
+    <= 1000 * gain
+}
+
+// A contender loses nothing when its votes grow, when its rivals' shrink, or when there are more
+// seats to share. If it did, the bar would have risen, and then too few quotients would reach the
+// bar to fill the seats.
 proof fn split_is_monotone(before: Split, after: Split, at: Size) {
   require after.method == before.method and after.seats >= before.seats
   require at < before.shares.size and after.shares.size == before.shares.size
   require after.shares[at].votes >= before.shares[at].votes
-  require every i, share in before.shares { i == at or after.shares[i].votes == share.votes }
+  require every i, share in before.shares { i == at or after.shares[i].votes <= share.votes }
   claim after.shares[at].seats >= before.shares[at].seats
 
   method = before.method
@@ -65,6 +83,12 @@ proof fn split_is_monotone(before: Split, after: Split, at: Size) {
 
 proof fn fewer_reach(method: Method, was: Share, now: Share, old_bar: Quotient, bar: Quotient) {
   require is_cut_at(method, was, old_bar) and is_cut_at(method, now, bar)
-  require now.votes == was.votes and bar.beats(old_bar)
+  require now.votes <= was.votes and bar.beats(old_bar)
   claim reach(method, now, bar) <= was.seats
+
+  next = method.quotient(now.votes, was.seats)
+  is_at_least(was.next(method), next)
+  order_is_transitive(old_bar, was.next(method), next)
+  order_is_transitive(bar, old_bar, next)
+  against_bar(method, now, bar, was.seats)
 }
