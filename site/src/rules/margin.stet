@@ -1,7 +1,6 @@
 // How far each list's votes are from winning or losing it a seat.
 import ./count { Bloc, Count, Election, Position, total }
-import ./outcomes { against_bar }
-import ./quotient { Method, Quotient, Votes, max_votes, order_is_transitive }
+import ./quotient { Method, Quotient, Votes, max_votes }
 import ./split { Share, Split, is_at_least, is_cut_at, reach, sum_of_reaches }
 
 part proofs/margin

@@ -50,11 +50,7 @@ proof fn rivals_can_only_drop_out(before: Election, after: Election, at: Positio
   }
 
   gain = after.votes(at) - before.votes(at)
-  prove total(after.blocs[at.bloc]) == total(before.blocs[at.bloc]) + gain
   prove after.total_votes() == before.total_votes() + gain
-  prove 0
-    <= after.quorum * after.total_votes() - before.quorum * before.total_votes()
-    <= 1000 * gain
 }
 
 // A contender loses nothing when its votes grow, when its rivals' shrink, or when there are more
@@ -77,6 +73,7 @@ proof fn split_is_monotone(before: Split, after: Split, at: Size) {
       }
     }
 
+    // So those that reach the bar add up to fewer than the seats.
     sum_of_reaches(method, before.shares, after.shares, after.bar)
   }
 }
@@ -85,10 +82,4 @@ proof fn fewer_reach(method: Method, was: Share, now: Share, old_bar: Quotient, 
   require is_cut_at(method, was, old_bar) and is_cut_at(method, now, bar)
   require now.votes <= was.votes and bar.beats(old_bar)
   claim reach(method, now, bar) <= was.seats
-
-  next = method.quotient(now.votes, was.seats)
-  is_at_least(was.next(method), next)
-  order_is_transitive(old_bar, was.next(method), next)
-  order_is_transitive(bar, old_bar, next)
-  against_bar(method, now, bar, was.seats)
 }

@@ -66,15 +66,12 @@ proof fn quorum_is_the_sheets(
 
   totals_are_the_parties(election, blocs)
   sums_are_the_sheets(sheet.entries, parties, none)
-  prove election.total_votes() == all_votes(sheet) and all_votes(sheet) > 0
   prove every i, members in blocs {
     every party in members {
       election.shuts_out(i) == misses_quorum(sheet, sheet.entries[party.number - 1])
     }
   } by {
     sums_are_the_sheets(sheet.entries, parties, party.alliance)
-    prove party.alliance == members[0].alliance
-    prove total(election.blocs[i]) == joint_votes(sheet, sheet.entries[party.number - 1])
   }
 
   some_votes_compete(election)
