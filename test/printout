@@ -79,8 +79,8 @@ def with_candidates(name, candidates, additional):
             "candidates": [{"name": person, "votes": str(votes)} for person, votes in candidates]}
 
 
-def link_to(seats, entries):
-    sheet = json.dumps({"title": "Our commune", "seats": str(seats), "entries": entries})
+def link_to(seats, entries, **settings):
+    sheet = json.dumps({"title": "Our commune", "seats": str(seats), "entries": entries, **settings})
     return "#count=" + base64.urlsafe_b64encode(sheet.encode()).decode().rstrip("=")
 
 
@@ -125,6 +125,23 @@ check("candidates", site + link_to(5, [
     "1 Amstutz 900 elected", "2 Berger 700 elected", "3 Caduff 550 elected", "4 Dubois 547 substitute",
     "1’850 for candidates + 150 additional = 2’000 party votes",
     "1 Egger 800 elected", "2 Frei 600 elected", "3 Graf 450 substitute",
+])
+
+check("a quorum", site + link_to(30, [
+    {"name": name, "votes": str(votes), "color": 0}
+    for name, votes in [("Nord", 5000), ("Ost", 3000), ("Süd", 1600), ("West", 400)]
+], quorum="5"), seats=30, rounds=1, expected=[
+    "The quorum of 5% is 500 votes. West missed it.",
+    "West", "below the quorum", "400 4.0% 0 has none +106",
+    "Seats awarded 16 9 5",
+])
+
+# The most lists, seats and votes. Five lists are just at the quorum, and have 40 seats each.
+check("the largest quorum", site + link_to(200, [
+    {"name": f"Liste {at}", "votes": "999999999" if at < 5 else "0", "color": 0} for at in range(30)
+], quorum="20"), seats=200, rounds=1, expected=[
+    "Close: an error of 1 vote could change the result.",
+    "Seats awarded 40 40 40 40 40",
 ])
 
 # No candidate is lost at a page break, up to the largest sheet. Each list wins 4 seats.
