@@ -109,3 +109,6 @@ pub fn show_on(tab: BrowserTab, medium: Medium) {
   tab.resize(medium.width, 800)
   tab.set_printing(medium == :paper)
 }
+
+// The simulated browser has no undo of its own. Asking for a layout moves a test to Chromium.
+pub fn move_to_chromium(tab: BrowserTab) { _ = tab.bounding_box("Undo") }
