@@ -2,8 +2,8 @@ import codec
 import json
 import test_tabs { BrowserTab, css, open_tab, wait }
 import ./steps {
-  elected, five_seats, legend, open_count, open_sheet, seats_with_quorum, seats_without_quorum,
-  thirty_seats,
+  elected, five_seats, legend, move_to_chromium, open_count, open_sheet, seats_with_quorum,
+  seats_without_quorum, thirty_seats,
 }
 
 with test_tabs
@@ -114,6 +114,58 @@ test "every kind of change outlasts a crash" {
   entered = form(tab)
   crash(tab)
   expect form(tab) == entered
+}
+
+const undo_and_redo_keys: List<(Text, Text)> = [
+  ("ctrl+z", "ctrl+shift+z"),
+  ("meta+z", "meta+shift+z"),
+  ("ctrl+z", "ctrl+y"),
+]
+
+test "the keys undo and redo just the last change of any kind, wherever the focus is" {
+  set_time_limit(120s)
+  change = each(Edit.all.filter(it => it is not (:undo | :redo)))
+  tab = open_count(2, [("Ost", 600, none), ("West", 190, none)])
+  move_to_chromium(tab)
+  tab.type("Votes for list 1", "4000")
+  before = form(tab)
+  make(tab, change)
+  after = form(tab)
+
+  // At first, the focus is wherever the change has left it.
+  for i, place in [none, some("Votes for list 1"), some("Method"), some("Copy link")] {
+    (undo_key, redo_key) = undo_and_redo_keys[i % undo_and_redo_keys.size]
+    if place is some(target) { tab.focus(target) }
+    tab.press(undo_key)
+    expect form(tab) == before
+    tab.press(redo_key)
+    expect form(tab) == after
+  }
+}
+
+test "the keys leave the sheet alone while any dialog is open" {
+  set_time_limit(120s)
+  tab = open_count(2, [("Ost", 600, none), ("West", 190, none)])
+  move_to_chromium(tab)
+  for button in ["Candidates of list 2", "Add a list"] { tab.click(button) }
+  tab.type("Votes for list 1", "4000")
+  tab.type("Votes for list 3", "25")
+  tab.click("Undo")
+  entered = tab.stored(:unsent, "sheet")
+  match each("paste", "recount", "question", "link") {
+    "paste" => tab.click("Paste candidates into list 2")
+    "recount" => tab.click("Try +1’811 for West")
+    "question" => tab.click("New count")
+    else => tab.visit("/#count={codec.base64_url(village)}")
+  }
+
+  for has_left_controls in [false, true] {
+    if has_left_controls { tab.click(css("dialog h2")) }
+    for key in ["ctrl+z", "meta+z", "ctrl+shift+z", "ctrl+y"] {
+      tab.press(key)
+      expect tab.count(css("dialog")) == 1 and tab.stored(:unsent, "sheet") == entered
+    }
+  }
 }
 
 test "a sheet that an earlier version saved is opened, and can be changed" {
