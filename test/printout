@@ -1,18 +1,12 @@
 #!/usr/bin/env python3
 # Prints the built page with Chromium, and reads the PDF back. A page test can't do this, since it
 # isn't split into sheets of paper.
-import base64, functools, http.server, json, os, re, shutil, subprocess, sys, tempfile, threading, zlib
+import json, re, subprocess, sys, tempfile, zlib
 
-CHROMIUM = os.environ.get("CHROME_PATH") or shutil.which("chromium") or sys.exit("no Chromium")
+sys.dont_write_bytecode = True
+from chromium import CHROMIUM, SANDBOX_FLAGS, link_to, serve_site
+
 TO_SIGN = "Place and date Entered by Checked by"
-
-# Chromium won't start with its sandbox as root. It only ever loads this project's page.
-SANDBOX_FLAGS = ["--no-sandbox"] if os.geteuid() == 0 else []
-
-
-class QuietHandler(http.server.SimpleHTTPRequestHandler):
-    def log_message(self, *_):
-        pass
 
 
 def print_to_pdf(address):
@@ -79,11 +73,6 @@ def with_candidates(name, candidates, additional):
             "candidates": [{"name": person, "votes": str(votes)} for person, votes in candidates]}
 
 
-def link_to(seats, entries, **settings):
-    sheet = json.dumps({"title": "Our commune", "seats": str(seats), "entries": entries, **settings})
-    return "#count=" + base64.urlsafe_b64encode(sheet.encode()).decode().rstrip("=")
-
-
 def check(name, address, seats, rounds, expected=()):
     lines = read_lines(print_to_pdf(address))
     if not any(f"{seats} seats ·" in line for line in lines):
@@ -101,10 +90,7 @@ def check(name, address, seats, rounds, expected=()):
         sys.exit(f"{name}: the printout ends with {lines[-1]!r}, and not with the lines to sign")
 
 
-handler = functools.partial(QuietHandler, directory=os.environ["SITE"])
-server = http.server.ThreadingHTTPServer(("127.0.0.1", 0), handler)
-threading.Thread(target=server.serve_forever, daemon=True).start()
-site = f"http://127.0.0.1:{server.server_port}/"
+site = serve_site()
 
 check("the example", site, seats=15, rounds=3)
 

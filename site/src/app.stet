@@ -9,6 +9,7 @@ import ./rules/count { Round }
 import ./rules/seating
 import ./rules/tally { Tally }
 import ./sharing { LinkQuestion }
+import ./undoing
 import ./views/chamber { Chamber }
 import ./views/elected { Elected }
 import ./views/entry_form { EntryForm }
@@ -21,7 +22,7 @@ import ./views/toolbar { Toolbar }
 const config = site.Config { base: "./" }
 
 view Page() {
-  <div class="page">
+  <div class="page" on.keydown={undoing.on_key(event)} on.beforeinput={undoing.before_input(event.handle)}>
     <header class="masthead">
       <hgroup>
         <h1>"Votes into council seats"</h1>
