@@ -87,7 +87,7 @@ class Browser:
         return self.run(f"{self.control(label)}.value")
 
     def texts(self, selector):
-        return self.run(f"[...document.querySelectorAll({json.dumps(selector)})].map(it => it.textContent)")
+        return self.run(f"[...document.querySelectorAll({json.dumps(selector)})].map(it => it.textContent.trim())")
 
     def expect(self, what, look, wanted):
         deadline = time.monotonic() + 20
