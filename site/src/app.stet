@@ -22,7 +22,11 @@ import ./views/toolbar { Toolbar }
 const config = site.Config { base: "./" }
 
 view Page() {
-  <div class="page" on.keydown={undoing.on_key(event)} on.beforeinput={undoing.before_input(event.handle)}>
+  <div
+    class="page"
+    on.keydown={undoing.on_key(event)}
+    on.beforeinput={undoing.before_input(event.handle)}
+  >
     <header class="masthead">
       <hgroup>
         <h1>"Votes into council seats"</h1>

@@ -11,13 +11,16 @@ var history = undo.History<Sheet>.new(max_steps: 200)
 // The field that the latest change was typed in. A run of keys in one field is one step to undo.
 var typing_in: Text? = none
 
+// How often the sheet has been replaced by another tab, or by what a crash had taken.
+var outside_changes = 0
+
 // Earlier versions of the page saved here. It's only read, and stands in until the next change.
 live older = storage.slot("sheet", Example.close_count.sheet())
 
 // Only `:unsent` outlasts a crash of the browser. Undo mustn't erase what another tab has entered.
 // A slot won't save its default over text that it can't read, so that mustn't be an example.
 live saved =
-  storage.slot("sheet", Sheet.blank(), area: :unsent, on.outside_change: forget_history())
+  storage.slot("sheet", Sheet.blank(), area: :unsent, on.outside_change: note_outside_change())
 
 // The newest saved sheet can't be read, and there has been no change since, even one that failed to
 // save. Its text stays until a change replaces it, so this outlasts a reload.
@@ -71,12 +74,23 @@ pub fn replace_with(other: Sheet, question: Str) -> Bool {
   true
 }
 
+// What a crash took comes back a moment after the page opens, over anything saved meanwhile. This
+// waits until that can no longer happen, and returns true if the sheet was replaced by then.
+pub fn wait_for_recovery() -> Bool {
+  before = @outside_changes
+
+  // There's no such file. A tab's calls on files happen in order, and the recovery is its first.
+  _ = await Storage.get_file("sheet")
+  @outside_changes != before
+}
+
 fn save(changed: Sheet) {
   @saved.set(changed)
   @typing_in = none
 }
 
-fn forget_history() {
+fn note_outside_change() {
+  @outside_changes += 1
   @history.clear()
   @typing_in = none
 }

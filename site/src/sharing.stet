@@ -25,19 +25,33 @@ pub action copy_link() {
   }
 }
 
-task open_link {
+task read_link {
   restart on router.fragment()
 
   fragment = router.fragment()
   code = fragment.strip_prefix(marker) else return
   if decode(code) is some(shared) {
-    if desk.would_lose_work(shared) { @offered = shared } else { accept(shared) }
+    open_link(shared)
   } else {
     toasts.show("That link is damaged, so its count wasn’t opened.", kind: :error, duration: 0s)
   }
 
   // Otherwise a reload would bring the link's figures back over any later changes.
   router.replace("#")
+}
+
+// After a crash, the sheet that a link is first compared with may not be the latest.
+action open_link(shared: Sheet) {
+  restart if running
+
+  // The loss of a count isn't announced while it may yet come back.
+  if desk.is_lost { _ = await desk.wait_for_recovery() }
+  accept_or_offer(shared)
+  if await desk.wait_for_recovery() { accept_or_offer(shared) }
+}
+
+fn accept_or_offer(shared: Sheet) {
+  if desk.would_lose_work(shared) { @offered = shared } else { accept(shared) }
 }
 
 // `dialog.confirm` won't do here, since it's declined when a link is opened in the same tab.
