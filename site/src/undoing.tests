@@ -51,3 +51,17 @@ test "Ctrl+Z brings back a removed candidate, and in the paste box works on just
   tab.click("Cancel")
   expect elected(tab) == shown and tab.value("Votes for candidate 2 of list 1") == "710"
 }
+
+test "coming back to a field starts a new step" {
+  tab = open_sheet(thirty_seats(""))
+  ost = "Votes for list 2"
+  tab.type(ost, "3600")
+  tab.click("Swiss worksheet")
+  tab.press_in(ost, "end")
+  tab.press("1")
+  expect tab.value(ost) == "36001"
+  for (button, votes) in [("Undo", "3600"), ("Undo", "3000"), ("Redo", "3600"), ("Redo", "36001")] {
+    tab.click(button)
+    expect tab.value(ost) == votes
+  }
+}
