@@ -1,8 +1,9 @@
 // Undo and Redo, by key and by button.
-import test_tabs
+import test_tabs { BrowserTab, css }
+import ./rules/sheet { Sheet }
 import ./steps {
-  elected, five_seats, legend, move_to_chromium, open_sheet, rows, seats_without_quorum,
-  thirty_seats,
+  elected, five_seats, legend, list_with, list_without, move_to_chromium, open_sheet, rows,
+  seats_without_quorum, thirty_seats,
 }
 
 with test_tabs
@@ -64,4 +65,86 @@ test "coming back to a field starts a new step" {
     tab.click(button)
     expect tab.value(ost) == votes
   }
+}
+
+table Field        | label: Str {
+  title            | "Election"
+  seats            | "Seats to fill"
+  quorum           | "Quorum in %"
+  name             | "Name of list 2"
+  votes            | "Votes for list 2"
+  candidate        | "Name of candidate 1 of list 1"
+  candidate_votes  | "Votes for candidate 1 of list 1"
+  additional_votes | "Additional votes for list 1"
+}
+
+// A key is typed in one field more often than in the others, so that it's often come back to.
+type Move =
+  | key
+  | two_keys
+  | key_in(Field)
+  | leave
+  | add_list
+  | undo(by_key: Bool)
+  | redo(by_key: Bool)
+
+type Moves = List<Move> where it.size <= 12
+
+fn typed(tab: BrowserTab) -> List<Text> {
+  Field.all.map(field => tab.value(field.label)) + ["{tab.count(css(".entry .votes"))} lists"]
+}
+
+test "a step is one visit's typing or one other change, and Undo and Redo move by just that" (
+  usual: Field,
+  moves: Moves,
+) {
+  set_time_limit(120s)
+  tab = open_sheet(Sheet {
+    seats: "1",
+    entries: [list_with("Nord", [("Amstutz", 9)], 3), list_without("Ost", 7)],
+  })
+
+  tab.click("Candidates of list 1")
+
+  // The sheet after each step, which of those is shown, and the field whose step is still open.
+  var states: List<List<Text>> = [typed(tab)], at = 0, visited: Field? = none
+  for move in moves {
+    match move {
+      :key | :two_keys | :key_in(_) => {
+        field = if move is :key_in(other) { other } else { usual }
+        tab.press_in(field.label, "end")
+        for _ in 0..if move == :two_keys { 2 } else { 1 } { tab.press("1") }
+        if visited != field { at += 1 }
+        states = states[..at] + [typed(tab)]
+        visited = field
+        continue
+      }
+      :leave => tab.focus("Copy link")
+      :add_list => {
+        tab.click("Add a list")
+        at += 1
+        states = states[..at] + [typed(tab)]
+      }
+      :undo(by_key) => {
+        if at == 0 { continue }
+        if by_key { tab.press("ctrl+z") } else { tab.click("Undo") }
+        at -= 1
+      }
+      :redo(by_key) => {
+        if at == states.size - 1 { continue }
+        if by_key { tab.press("ctrl+y") } else { tab.click("Redo") }
+        at += 1
+      }
+    }
+
+    visited = none
+    expect typed(tab) == states[at]
+  }
+
+  for step in reverse states[..at] {
+    tab.click("Undo")
+    expect typed(tab) == step
+  }
+
+  expect tab.is_disabled("Undo")
 }
