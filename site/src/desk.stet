@@ -8,7 +8,7 @@ import ./rules/tally { read_sheet }
 
 var history = undo.History<Sheet>.new(max_steps: 200)
 
-// The field that the latest change was typed in. A run of keys in one field is one step to undo.
+// The field that the latest change was typed in, until it's left. That typing is one step to undo.
 var typing_in: Text? = none
 
 // How often the sheet has been replaced by another tab, or by what a crash had taken.
@@ -45,6 +45,8 @@ pub fn type_in(field: Str, make_change: fn(edit Sheet)) {
   save(changed)
   @typing_in = field
 }
+
+pub fn leave_field() { @typing_in = none }
 
 pub fn step_back() {
   var changed = copy @current

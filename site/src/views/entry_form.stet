@@ -21,7 +21,7 @@ pub view EntryForm() {
     Window.focus("name-{desk.current.entries.size}")
   }
 
-  <section class="part" aria-labelledby="entry-title">
+  <section class="part" aria-labelledby="entry-title" on.focusout={desk.leave_field()}>
     <h2 id="entry-title">"The count"</h2>
     <label>
       "Election"
