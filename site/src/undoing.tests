@@ -1,5 +1,6 @@
 // Undo and Redo, by key and by button.
-import test_tabs { BrowserTab, css }
+import random
+import test_tabs { BrowserTab }
 import ./rules/sheet { Sheet }
 import ./steps {
   elected, five_seats, legend, list_with, list_without, move_to_chromium, open_sheet, rows,
@@ -78,27 +79,25 @@ table Field        | label: Str {
   additional_votes | "Additional votes for list 1"
 }
 
-// A key is typed in one field more often than in the others, so that it's often come back to.
 type Move =
   | key
   | two_keys
-  | key_in(Field)
+  | key_elsewhere
   | leave
   | add_list
-  | undo(by_key: Bool)
-  | redo(by_key: Bool)
+  | undo_key
+  | undo_button
+  | redo_key
+  | redo_button
 
-type Moves = List<Move> where it.size <= 12
+fn saved(tab: BrowserTab) -> Text { tab.stored(:unsent, "sheet") else panic("nothing is saved") }
 
-fn typed(tab: BrowserTab) -> List<Text> {
-  Field.all.map(field => tab.value(field.label)) + ["{tab.count(css(".entry .votes"))} lists"]
-}
-
-test "a step is one visit's typing or one other change, and Undo and Redo move by just that" (
-  usual: Field,
-  moves: Moves,
-) {
+test "a step is one visit's typing or one other change, and Undo and Redo move by just that" {
   set_time_limit(120s)
+
+  // Opening the page is slow, so each field has one long session, in which most keys are its own.
+  usual = each(Field.all)
+  var rng = random.new(u64(Int(usual)))
   tab = open_sheet(Sheet {
     seats: "1",
     entries: [list_with("Nord", [("Amstutz", 9)], 3), list_without("Ost", 7)],
@@ -107,15 +106,16 @@ test "a step is one visit's typing or one other change, and Undo and Redo move b
   tab.click("Candidates of list 1")
 
   // The sheet after each step, which of those is shown, and the field whose step is still open.
-  var states: List<List<Text>> = [typed(tab)], at = 0, visited: Field? = none
-  for move in moves {
+  var states: List<Text> = [saved(tab)], at = 0, visited: Field? = none
+  for _ in 0..80 {
+    move = Move.all[rng.below(Move.all.size)]
     match move {
-      :key | :two_keys | :key_in(_) => {
-        field = if move is :key_in(other) { other } else { usual }
+      :key | :two_keys | :key_elsewhere => {
+        field = if move == :key_elsewhere { Field.all[rng.below(Field.all.size)] } else { usual }
         tab.press_in(field.label, "end")
         for _ in 0..if move == :two_keys { 2 } else { 1 } { tab.press("1") }
         if visited != field { at += 1 }
-        states = states[..at] + [typed(tab)]
+        states = states[..at] + [saved(tab)]
         visited = field
         continue
       }
@@ -123,27 +123,27 @@ test "a step is one visit's typing or one other change, and Undo and Redo move b
       :add_list => {
         tab.click("Add a list")
         at += 1
-        states = states[..at] + [typed(tab)]
+        states = states[..at] + [saved(tab)]
       }
-      :undo(by_key) => {
+      :undo_key | :undo_button => {
         if at == 0 { continue }
-        if by_key { tab.press("ctrl+z") } else { tab.click("Undo") }
+        if move == :undo_key { tab.press("ctrl+z") } else { tab.click("Undo") }
         at -= 1
       }
-      :redo(by_key) => {
+      :redo_key | :redo_button => {
         if at == states.size - 1 { continue }
-        if by_key { tab.press("ctrl+y") } else { tab.click("Redo") }
+        if move == :redo_key { tab.press("ctrl+y") } else { tab.click("Redo") }
         at += 1
       }
     }
 
     visited = none
-    expect typed(tab) == states[at]
+    expect saved(tab) == states[at]
   }
 
   for step in reverse states[..at] {
     tab.click("Undo")
-    expect typed(tab) == step
+    expect saved(tab) == step
   }
 
   expect tab.is_disabled("Undo")
