@@ -1,6 +1,7 @@
 import test_tabs { BrowserTab, css, open_tab }
 import ../steps {
-  five_seats, four_seats, legend, list_with, open_count, open_sheet, rows, thirty_seats,
+  five_seats, four_seats, legend, list_with, open_count, open_sheet, rows, seats_without_quorum,
+  thirty_seats,
 }
 
 with test_tabs
@@ -273,4 +274,47 @@ test "the candidates of a list below the quorum are substitutes" {
   tab.click("Candidates of list 4")
   tab.type("Votes for candidate 2 of list 4", "")
   expect tab.texts(css(".verdict p")) == ["Enter 0 where there were no votes."]
+}
+
+const differs = "Ost adds up to 2’190 party votes, but 3’000 were typed."
+const clear_typed = "Clear the typed figure"
+
+// Ost keeps its typed 3’000, and gets two candidates but no additional votes yet.
+fn open_with_candidates_for_ost() -> BrowserTab {
+  tab = open_sheet(thirty_seats(""))
+  for button in ["Candidates of list 2", "Paste candidates into list 2"] { tab.click(button) }
+  tab.paste("Candidates, one to a line", "Egger;1200\nFrei;900")
+  tab.click("Add them")
+  tab
+}
+
+test "a list's sum that differs from its typed votes is pointed out, on paper too" {
+  set_time_limit(120s)
+  tab = open_with_candidates_for_ost()
+  expect tab.count(css(".verdict.is-provisional")) == 1 and not tab.screen().contains("typed")
+  tab.type("Additional votes for list 2", "90")
+  expect legend(tab) == "Nord 17, Ost 7, Süd 5, West 1"
+  expect tab.is_visible(differs) and tab.is_visible(clear_typed)
+  tab.set_printing(true)
+  expect tab.is_visible(differs) and not tab.is_visible(clear_typed)
+  tab.set_printing(false)
+  tab.type("Additional votes for list 2", "900")
+  expect legend(tab) == seats_without_quorum and not tab.screen().contains("typed")
+}
+
+test "clearing the typed figure is one step, and changes nothing that's counted" {
+  tab = open_with_candidates_for_ost()
+  tab.type("Additional votes for list 2", "90")
+  verdicts = tab.texts(css(".verdict"))
+  tab.click(clear_typed)
+  expect not tab.is_visible(differs) and not tab.is_visible(clear_typed)
+  expect legend(tab) == "Nord 17, Ost 7, Süd 5, West 1"
+  expect tab.texts(css(".verdict")) == verdicts and tab.count(css(".verdict.is-provisional")) == 0
+  if each(true, false) {
+    tab.click("Undo")
+    expect tab.is_visible(differs) and tab.value("Additional votes for list 2") == "90"
+  } else {
+    for number in [2, 1] { tab.click("Remove candidate {number} of list 2") }
+    expect tab.value("Votes for list 2") == ""
+  }
 }
