@@ -1,4 +1,6 @@
+import json
 import test_tabs { BrowserTab, css, open_tab }
+import ../rules/sheet { CandidateEntry, Sheet }
 import ../steps {
   five_seats, four_seats, legend, list_with, open_count, open_sheet, rows, seats_without_quorum,
   thirty_seats,
@@ -316,5 +318,55 @@ test "clearing the typed figure is one step, and changes nothing that's counted"
   } else {
     for number in [2, 1] { tab.click("Remove candidate {number} of list 2") }
     expect tab.value("Votes for list 2") == ""
+  }
+}
+
+// Each typed figure, with the number that a warning would give for it.
+const typed_figures: List<(Text, Text?)> = [
+  ("", none),
+  (" ", none),
+  ("4.50", none),
+  ("1000000000", none),
+  ("0", "0 were"),
+  ("1", "1 was"),
+  ("2190", "2’190 were"),
+  (" 2 190", "2’190 were"),
+  ("2'191", "2’191 were"),
+]
+
+// Ost's candidates' votes and additional votes, with their sum if it's whole and gives a result.
+const parts_of_sums: List<(List<Text>, Text, (Text, Text)?)> = [
+  (["1200", "900"], "90", ("2’190 party votes", "2’190 were")),
+  (["1"], "0", ("1 party vote", "1 was")),
+  (["0"], "0", ("0 party votes", "0 were")),
+  (["1200", ""], "90", none),
+  (["1200", "900"], " ", none),
+  (["1200", "9.00"], "90", none),
+  (["999999999"], "1", none),
+  ([], "90", none),
+]
+
+test "the page warns of just those lists whose sum and typed figure are both there and differ" {
+  set_time_limit(120s)
+  (votes, additional_votes, sum) = each(parts_of_sums)
+  var sheet = thirty_seats("")
+  tab = open_sheet(sheet)
+  sheet.entries[1].candidates = votes.map(it => CandidateEntry { votes: it })
+  sheet.entries[1].additional_votes = additional_votes
+
+  // Neither another list's blank nor missing the quorum hides it, but a withheld result does.
+  for (seats, quorum, west) in [("30", "", "400"), ("30", "20", ""), ("", "", "400")] {
+    for (typed, number) in typed_figures {
+      sheet = Sheet { ..sheet, seats, quorum }
+      sheet.entries[1].votes = typed
+      sheet.entries[3].votes = west
+      tab.store(:unsent, "sheet", json.encode(sheet))
+      var expected = List<Text>()
+      if seats != "" and sum is some((added, same)) and number is some(other) and other != same {
+        expected.push("Ost adds up to {added}, but {other} typed. {clear_typed}")
+      }
+
+      expect tab.texts(css(".alert li", showing: "typed")) == expected
+    }
   }
 }
