@@ -122,6 +122,16 @@ check("a quorum", site + link_to(30, [
     "Seats awarded 16 9 5",
 ])
 
+check("typed votes that differ from the sum", site + link_to(30, [
+    {"name": "Nord", "votes": "5000", "color": 0},
+    {**with_candidates("Ost", [("Egger", 1200), ("Frei", 900)], 90), "votes": "3000"},
+    {"name": "Süd", "votes": "1600", "color": 0},
+    {"name": "West", "votes": "400", "color": 0},
+]), seats=30, rounds=1, expected=[
+    "Ost adds up to 2’190 party votes, but 3’000 were typed.",
+    "Seats awarded 17 7 5 1",
+])
+
 # The most lists, seats and votes. Five lists are just at the quorum, and have 40 seats each.
 check("the largest quorum", site + link_to(200, [
     {"name": f"Liste {at}", "votes": "999999999" if at < 5 else "0", "color": 0} for at in range(30)

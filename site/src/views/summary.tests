@@ -370,3 +370,20 @@ test "the page warns of just those lists whose sum and typed figure are both the
     }
   }
 }
+
+test "each list's button clears just its own typed figure, even on a double click" {
+  set_time_limit(120s)
+  var sheet = five_seats()
+  for row in 0..2 { sheet.entries[row].votes = "2500" }
+  tab = open_sheet(sheet)
+  warnings: List<Text> = [
+    "Nord adds up to 3’000 party votes, but 2’500 were typed.",
+    "Ost adds up to 2’000 party votes, but 2’500 were typed.",
+  ]
+  expect tab.texts(css(".mismatch span")) == warnings
+  row = each(0, 1)
+  tab.double_click(css(".mismatch:nth-child({row + 1}) button"))
+  expect tab.texts(css(".mismatch span")) == [warnings[1 - row]]
+  sheet.entries[row].votes = ""
+  expect tab.stored(:unsent, "sheet") == json.encode(sheet)
+}
