@@ -1,5 +1,5 @@
 import test_tabs { BrowserTab, css, open_tab }
-import ../steps { five_seats, open_sheet }
+import ../steps { five_seats, open_sheet, thirty_seats }
 
 with test_tabs
 
@@ -56,4 +56,35 @@ test "a paste keeps what another tab has entered meanwhile" {
   second.type("Votes for candidate 1 of list 2", "810")
   first.click("Add them")
   expect first.value("Votes for list 2") == "2’017" and second.value("Votes for list 2") == "2’017"
+}
+
+test "a paste with a total adds nobody" {
+  tab = open_sheet(thirty_seats(""))
+  paste_into(tab, 4, "Huber;250\nImhof;100\nTotal;350")
+  for total in ["TOTAL:", "Total Stimmen", "totale", "Summe"] {
+    expect tab.texts(css("dialog .alert"))
+      == ["Nobody was added, since line 3 looks like a total. Paste just the candidates."]
+    tab.type("Candidates, one to a line", "Huber;250\nImhof;100\n{total};350")
+    tab.click("Add them")
+  }
+
+  expect tab.has_text(css("dialog .alert"), "line 3 looks like a total")
+  tab.click("Cancel")
+  expect tab.value("Votes for list 4") == "400" and tab.is_disabled("Undo")
+}
+
+test "a name that's only like a total can be pasted, and any name can be typed" {
+  name = each("Summermatter", "Anna Summe")
+  tab = open_sheet(thirty_seats(""))
+  paste_into(tab, 4, "Huber;250\nImhof;100\n{name};350")
+  third = "Name of candidate 3 of list 4"
+  expect tab.has_text("Candidates of list 4", "3 candidates") and tab.value(third) == name
+  tab.type(third, "Total")
+  expect tab.value(third) == "Total" and tab.value("Votes for list 4") == "700"
+
+  // A name that's on the list already doesn't stand in the way of a paste.
+  tab.click("Paste candidates into list 4")
+  tab.paste("Candidates, one to a line", "Jost;1")
+  tab.click("Add them")
+  expect tab.value("Votes for list 4") == "701"
 }
