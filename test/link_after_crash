@@ -10,6 +10,24 @@ site = serve_site()
 link = site + link_to(30, [{"name": "Nord", "votes": "5000", "color": 0}, {"name": "Ost", "votes": "3000", "color": 0}])
 OST = "Votes for list 2"
 
+NOTE_SAVES = """
+    const setItem = Storage.prototype.setItem
+    window.saves = []
+    Storage.prototype.setItem = function (key, text) { saves.push(text); setItem.call(this, key, text) }"""
+
+# The first database that the page opens answers 5 s late.
+SLOW_DISK = """
+    const openNow = IDBFactory.prototype.open
+    IDBFactory.prototype.open = function (...given) {
+        IDBFactory.prototype.open = openNow
+        const request = openNow.apply(this, given)
+        request.addEventListener("success", event => {
+            event.stopImmediatePropagation()
+            setTimeout(() => request.dispatchEvent(new Event("success")), 5000)
+        }, {once: true})
+        return request
+    }"""
+
 
 def leave():
     """Goes to an address that shares the page's storage, but doesn't run the page."""
@@ -26,6 +44,11 @@ def visit(address):
 
 def put_back(storage):
     browser.run(f"localStorage.clear(); Object.assign(localStorage, {json.dumps(storage)})")
+
+
+def on_each_load(code):
+    browser.send("Page.enable")
+    browser.send("Page.addScriptToEvaluateOnNewDocument", source=code)
 
 
 def enter(state):
@@ -63,6 +86,7 @@ with tempfile.TemporaryDirectory(ignore_cleanup_errors=True) as profile, Browser
     earlier["a damaged save"] = {key: text[:40] if '"seats"' in text else text
                                  for key, text in earlier["one's own figures"].items()}
 
+    on_each_load(NOTE_SAVES)
     visit(site)
     for latest, wanted in AFTER_A_CLEAN_EXIT.items():
         for left, storage in earlier.items():
@@ -71,6 +95,17 @@ with tempfile.TemporaryDirectory(ignore_cleanup_errors=True) as profile, Browser
             put_back(storage)
             visit(link)
             time.sleep(0.5)  # The right answer has to last, and not just show for a moment.
-            browser.expect(f"{latest} entered, and {left} left by the crash", shown, wanted)
+            what = f"{latest} entered, and {left} left by the crash"
+            browser.expect(what, shown, wanted)
             if browser.texts("dialog h2"):
+                # Such a save could land on the count that another tab has just got back.
+                if browser.run("saves.some(text => text.includes('Nord'))"):
+                    sys.exit(f"{what}: the link was saved before the question")
                 browser.click("Keep mine")
+
+    leave()
+    put_back(earlier["a blank sheet"])
+    on_each_load(SLOW_DISK)
+    visit(link)
+    browser.expect("a slow disk, before it answers", shown, AFTER_A_CLEAN_EXIT["a blank sheet"])
+    browser.expect("a slow disk, once it answers", shown, AFTER_A_CLEAN_EXIT["one's own figures"])
