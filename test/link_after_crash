@@ -13,7 +13,7 @@ OST = "Votes for list 2"
 NOTE_SAVES = """
     const setItem = Storage.prototype.setItem
     window.saves = []
-    Storage.prototype.setItem = function (key, text) { saves.push(text); setItem.call(this, key, text) }"""
+    Storage.prototype.setItem = function (key, text) { saves.push(`${text}`); setItem.call(this, key, text) }"""
 
 # The first database that the page opens answers 5 s late.
 SLOW_DISK = """

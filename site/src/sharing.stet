@@ -10,6 +10,9 @@ import ./rules/sheet { Sheet }
 
 const marker = "count="
 
+// A link is opened after this long, even if the browser's storage hasn't answered.
+const longest_wait = 3s
+
 // The sheet from a link, while the page asks whether to open it.
 var offered: Sheet? = none
 
@@ -25,13 +28,16 @@ pub action copy_link() {
   }
 }
 
-task read_link {
+task open_link {
   restart on router.fragment()
 
   fragment = router.fragment()
   code = fragment.strip_prefix(marker) else return
   if decode(code) is some(shared) {
-    open_link(shared)
+    // After a crash, the sheet may not be the latest yet, and saving over it could lose that.
+    await race(() => { _ = await desk.wait_for_recovery() }, () => await sleep(longest_wait))
+    accept_or_offer(shared)
+    reopen_after_recovery(shared)
   } else {
     toasts.show("That link is damaged, so its count wasn’t opened.", kind: :error, duration: 0s)
   }
@@ -40,13 +46,10 @@ task read_link {
   router.replace("#")
 }
 
-// After a crash, the sheet that a link is first compared with may not be the latest.
-action open_link(shared: Sheet) {
+// A recovery that the link didn't wait for would take its place.
+action reopen_after_recovery(shared: Sheet) {
   restart if running
 
-  // The loss of a count isn't announced while it may yet come back.
-  if desk.is_lost { _ = await desk.wait_for_recovery() }
-  accept_or_offer(shared)
   if await desk.wait_for_recovery() { accept_or_offer(shared) }
 }
 

@@ -48,7 +48,11 @@ fn mismatch_in(sheet: Sheet, row: Size) -> Mismatch? {
   if entry.candidates.is_empty() or entry.has_blank() or entry.votes.is_blank() { return none }
   typed = try read_votes(entry.votes)
   party = read_party(entry, row) catch _ { return none }
-  if party.votes == typed { none } else { Mismatch { row, name: party.name, sum: party.votes, typed } }
+  if party.votes == typed {
+    none
+  } else {
+    Mismatch { row, name: party.name, sum: party.votes, typed }
+  }
 }
 
 pub fn Mismatch.warning(self) -> Text {
