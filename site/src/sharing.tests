@@ -1,7 +1,7 @@
 import test_tabs { css, open_tab }
 import ./steps {
-  elected, example_seats, five_seats, legend, open_count, open_sheet, seats_with_quorum,
-  seats_without_quorum, thirty_seats,
+  elected, example_seats, five_seats, legend, list_without, open_count, open_sheet,
+  seats_with_quorum, seats_without_quorum, thirty_seats,
 }
 
 with test_tabs
@@ -43,6 +43,22 @@ test "a link doesn't replace one's own figures unasked" {
   tab.visit(link)
   tab.click("Replace")
   expect legend(tab) == "Ost 2, Nord 1, Süd & Co 0"
+}
+
+test "Escape declines a link, and a reload doesn't ask again" {
+  question = "Open the count in this link?"
+  theirs = Sheet {
+    seats: "30",
+    entries: [list_without("Nord", 5000), list_without("Ost", 3600), list_without("Süd", 1000)],
+  }
+
+  tab = open_sheet(thirty_seats(""))
+  tab.visit("/#count={codec.base64_url(json.encode(theirs))}")
+  expect tab.is_visible(question)
+  tab.press("escape")
+  expect not tab.is_visible(question) and legend(tab) == seats_without_quorum
+  tab.reload()
+  expect not tab.is_visible(question) and legend(tab) == seats_without_quorum
 }
 
 test "a link that was cut short is refused" {

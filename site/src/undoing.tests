@@ -1,6 +1,6 @@
 // Undo and Redo, by key and by button.
 import random
-import test_tabs { BrowserTab }
+import test_tabs { BrowserTab, css }
 import ./rules/sheet { Sheet }
 import ./steps {
   elected, five_seats, legend, list_with, list_without, move_to_chromium, open_sheet, rows,
@@ -66,6 +66,28 @@ test "coming back to a field starts a new step" {
     tab.click(button)
     expect tab.value(ost) == votes
   }
+}
+
+test "typing after an Undo is a new step, even if the field wasn't left" {
+  tab = open_sheet(thirty_seats(""))
+  nord = "Votes for list 1"
+  tab.type(nord, "5100")
+  for key in ["ctrl+z", "end", "7"] { tab.press(key) }
+  expect tab.value(nord) == "50007" and tab.is_disabled("Redo")
+  tab.press("ctrl+z")
+  expect tab.value(nord) == "5000" and tab.is_disabled("Undo")
+}
+
+test "Undo keeps the last 200 steps" {
+  set_time_limit(120s)
+  tab = open_sheet(thirty_seats(""))
+  for title in 1..=201 {
+    tab.type(css("#title"), "{title}")
+    tab.press("tab")
+  }
+
+  for _ in 0..200 { tab.click(css("[aria-label=Undo]")) }
+  expect tab.is_disabled("Undo") and tab.value("Election") == "1"
 }
 
 table Field        | label: Str {

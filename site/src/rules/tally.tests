@@ -176,3 +176,21 @@ test "the result is withheld until some list or alliance reaches the quorum" {
   expect tally.positions().map(at => tally.seats_text(at)).join(", ")
     == "0, 2 or 3, 2 or 3, 0, 0, 0"
 }
+
+test "the warnings about lists' names and alliances go row by row" {
+  var sheet = sheet_of(["1", "1", "1", "1"])
+  for row, alliance in [0, 0, 1, 2] {
+    sheet.entries[row].alliance = alliance
+    if row > 0 { sheet.entries[row].name = "Alliance A" }
+  }
+
+  expect warnings(sheet) == [
+    "List 2 has the same name as Alliance A.",
+    "List 3 repeats the name Alliance A.",
+    "List 3 has the same name as Alliance A.",
+    "Alliance B has only Alliance A, which is counted as standing alone.",
+    "List 4 repeats the name Alliance A.",
+    "List 4 has the same name as Alliance A.",
+    "Alliance C has only Alliance A, which is counted as standing alone.",
+  ]
+}

@@ -1,5 +1,5 @@
 import test_tabs { BrowserTab, css, open_tab }
-import ../steps { five_seats, legend, open_count, open_sheet }
+import ../steps { five_seats, legend, open_count, open_sheet, thirty_seats }
 
 with test_tabs
 
@@ -84,4 +84,19 @@ test "typing in each of a list's fields is a step of its own to undo" {
   }
 
   expect party_votes(tab)[0] == "3’000" and tab.is_disabled("Undo")
+}
+
+test "the additional votes are kept without candidates, and count again with the next one" {
+  tab = open_sheet(thirty_seats(""))
+  for button in ["Candidates of list 2", "Add a candidate to list 2"] { tab.click(button) }
+  tab.type("Name of candidate 1 of list 2", "Egger")
+  tab.type("Votes for candidate 1 of list 2", "2100")
+  tab.type("Additional votes for list 2", "900")
+  tab.click("Remove candidate 1 of list 2")
+  tab.reload()
+  expect tab.value("Votes for list 2") == "3000"
+  for button in ["Candidates of list 2", "Add a candidate to list 2"] { tab.click(button) }
+  expect tab.value("Additional votes for list 2") == "900" and party_votes(tab)[1] == "900"
+  expect tab.count(css(".verdict.is-provisional")) == 1
+  expect legend(tab) == "Nord 20, Ost 3, Süd 6, West 1"
 }

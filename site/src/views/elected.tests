@@ -1,4 +1,5 @@
 import test_tabs { css, open_tab }
+import ../rules/sheet { Sheet }
 import ../steps { five_seats, legend, list_with, open_sheet, rows }
 
 with test_tabs
@@ -70,4 +71,17 @@ test "a seat that a list can't fill is vacant, and doesn't pass to its ally" {
   expect tab.texts(css(".account"))
     == ["2 elected + 0 awaiting a tie-break + 1 vacant + 2 on lists without candidates = 5 seats"]
   expect tab.count(css(".verdict")) == 1
+}
+
+test "a list has \"1 seat\" only if it's sure of just that one" {
+  tab = open_sheet(Sheet {
+    seats: "1",
+    entries: [list_with("Nord", [("Amstutz", 9)], 0), list_with("Ost", [("Egger", 9)], 0)],
+  })
+
+  expect tab.texts(css(".slate h3")) == ["Nord · 0 or 1 seats", "Ost · 0 or 1 seats"]
+  tab.type("Seats to fill", "2")
+  expect tab.texts(css(".slate h3")) == ["Nord · 1 seat", "Ost · 1 seat"]
+  tab.type("Seats to fill", "3")
+  expect tab.texts(css(".slate h3")) == ["Nord · 1 or 2 seats", "Ost · 1 or 2 seats"]
 }

@@ -43,3 +43,21 @@ test "the opening example has no quorum, and the form doesn't advise leaving lis
   tab = open_tab("/")
   expect tab.value("Quorum in %") == "" and not tab.screen().contains("leave out")
 }
+
+test "of several mistakes, the page names the lists' in turn, then the quorum, then the seats" {
+  tab = open_sheet(thirty_seats(""))
+  mistakes = [
+    ("Votes for list 2", "3.000", "3000", "The votes for Ost must be"),
+    ("Votes for list 4", "x", "400", "The votes for West must be"),
+    ("Quorum in %", "5%", "5", "The quorum must be"),
+    ("Seats to fill", "0", "30", "The seats must be"),
+  ]
+  for (field, wrong, _, _) in reverse mistakes { tab.type(field, wrong) }
+  for (field, _, right, opening) in mistakes {
+    expect tab.texts(css(".empty")) is [advice] and advice.starts_with(opening)
+    expect tab.is_disabled("Print")
+    tab.type(field, right)
+  }
+
+  expect tab.is_enabled("Print") and legend(tab) == seats_with_quorum
+}

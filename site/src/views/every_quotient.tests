@@ -72,6 +72,17 @@ test "the Swiss worksheet has a first distribution, and then each remaining seat
   expect rows(tab, among)[2] == "÷ 3 | ✓ 140.00 | ✓ 93.33 | 63.33"
 }
 
+test "the Swiss worksheet is chosen again once its method is back" {
+  tab = open_sheet(thirty_seats(""))
+  selected = css("#layouts [aria-selected=true]")
+  tab.click("Swiss worksheet")
+  tab.type("Method", "Sainte-Laguë")
+  expect tab.texts(selected) == ["Deciding quotients"]
+  tab.type("Method", "Hagenbach-Bischoff")
+  expect tab.texts(selected) == ["Swiss worksheet"]
+  expect tab.has_text(css(among), "The distribution number is 323,")
+}
+
 test "many lists are spread over tables that fit on paper" {
   tab = open_count(1, List.filled_by(9, i => ("P{i + 1}", i + 1, none)))
   expect tab.texts(css(".round th")).join(" ") == "Step P1 P2 P3 P4 P5 Step P6 P7 P8 P9"

@@ -56,3 +56,10 @@ test "an alliance's arc spans just its seats" {
   // It has the right half, from the top down to the floor, less a gap at each end.
   expect numbers[..2] == [5.0, -208.0] and numbers[7..] == [208.0, -5.0]
 }
+
+test "the chamber gives its size" {
+  tab = open_count(1, [("Nord", 150, none)])
+  expect tab.texts(css(".hemicycle .size, .hemicycle .caption")) == ["1", "seat"]
+  tab.type("Seats to fill", "2")
+  expect tab.texts(css(".hemicycle .size, .hemicycle .caption")) == ["2", "seats"]
+}

@@ -1,6 +1,6 @@
 import json
 import test_tabs { BrowserTab, css, open_tab }
-import ../rules/sheet { CandidateEntry, Sheet }
+import ../rules/sheet { CandidateEntry, Entry, Sheet }
 import ../steps {
   five_seats, four_seats, legend, list_with, open_count, open_sheet, rows, seats_without_quorum,
   thirty_seats,
@@ -386,4 +386,30 @@ test "each list's button clears just its own typed figure, even on a double clic
   expect tab.texts(css(".mismatch span")) == [warnings[1 - row]]
   sheet.entries[row].votes = ""
   expect tab.stored(:unsent, "sheet") == json.encode(sheet)
+}
+
+test "the warnings come in a fixed order" {
+  var nord = list_with("Nord", [("Amstutz", 2700)], 300)
+  var ost = list_with("Ost", [("Egger", 1500), ("amstutz", 500), ("Graf", 0)], 0)
+  nord.votes = "2500"
+  nord.alliance = 0
+  ost.candidates[2].votes = ""
+  ost.additional_votes = ""
+  tab = open_sheet(Sheet {
+    seats: "5",
+    entries: [nord, ost, Entry { name: "Süd", color: 0 }, Entry { name: "süd", color: 0 }],
+  })
+
+  expect legend(tab) == "Nord 3, Ost 2, Süd 0, süd 0"
+  expect tab.texts(css(".verdict strong")) == ["Provisional: some votes aren’t entered yet."]
+  expect tab.texts(css(".warning li")) == [
+    "Nord adds up to 3’000 party votes, but 2’500 were typed. {clear_typed}",
+    "No votes are entered for Süd and süd, so this result is provisional.",
+    "Alliance A has only Nord, which is counted as standing alone.",
+    "List 4 repeats the name süd.",
+    "No votes are entered for Graf (Ost), so this result is provisional.",
+    "No additional votes are entered for Ost, so this result is provisional.",
+    "The name Amstutz is repeated, in Nord’s row 1 and Ost’s row 2.",
+    "2 of Nord’s seats are vacant, since it has too few candidates.",
+  ]
 }
