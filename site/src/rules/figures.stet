@@ -1,6 +1,24 @@
 // Reads and writes numbers in the Swiss way, as in 12’345.67.
 import unicode
-import ./quotient { Quotient, Tenths }
+import ./quotient { Quotient, Seats, Tenths, Votes }
+
+// A blank counts as no votes, so that the result can grow as the sheet is filled in.
+pub fn read_votes(text: Str) -> Votes? {
+  claim every votes: Votes {
+    (result == votes) == if text.is_blank() { votes == 0 } else { read_whole(text) == votes }
+  }
+
+  if text.is_blank() { 0 } else { Votes.of(try read_whole(text)) }
+}
+
+pub fn read_seats(text: Str) -> Seats? {
+  claim every number: Seats {
+    (result == number) == (number > 0 and read_whole(text) == number)
+  }
+
+  seats = try read_whole(text)
+  if seats == 0 { none } else { Seats.of(seats) }
+}
 
 // A point or a comma is refused, since it could mark either thousands or decimals.
 pub fn read_whole(text: Str) -> Int? {

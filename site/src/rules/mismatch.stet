@@ -1,8 +1,8 @@
 // A list with candidates is counted with their sum. Its typed votes are a check on that.
-import ./figures
+import ./figures { read_votes }
 import ./quotient { Votes }
 import ./sheet { Entry, Sheet }
-import ./tally { counted_figures, party_votes, read_party, read_votes }
+import ./tally { counted_figures, party_votes, read_party }
 
 pub data Mismatch { key row: Size, name: Text, sum: Votes, typed: Votes }
 

@@ -1,10 +1,11 @@
 // Turns a sheet into a count, and keeps the names and colors that go with its numbers.
 import unicode
 import ./count { Bloc, Count, Election, Position, total }
-import ./figures
+import ./figures { read_seats, read_votes }
+import ./obstacle { Obstacle }
 import ./outcomes { can_end_with }
-import ./quorum { AllVotes, Quorum, max_percent, read_quorum }
-import ./quotient { Seats, Votes, max_lists, max_seats, max_votes }
+import ./quorum { read_quorum }
+import ./quotient { Votes, max_lists, max_votes }
 import ./sheet { Alliance, Color, Entry, Sheet, alliance_name, max_candidates }
 
 part proofs/tally
@@ -39,18 +40,6 @@ pub type Tally {
       and every j, party in members { party.votes == @count.election.blocs[i][j] }
   }
   claim has_no_repeats(@blocs) and follows_alliances(@blocs)
-
-// Why a sheet can't be counted.
-pub type Obstacle =
-  | no_votes
-  | no_seats
-  | bad_seats
-  | bad_quorum
-  | all_below_quorum(quorum: Quorum, all: AllVotes)
-  | bad_votes(name: Text)
-  | bad_candidate_votes(name: Text, candidate: Text)
-  | bad_additional_votes(name: Text)
-  | too_many_votes(name: Text)
 
 pub type Reading = counted(Tally) | stopped(Obstacle)
 
@@ -255,25 +244,6 @@ pub fn read_party(entry: Entry, row: Size) -> Party {
   }
 }
 
-// A blank counts as no votes, so that the result can grow as the sheet is filled in.
-pub fn read_votes(text: Str) -> Votes? {
-  claim every votes: Votes {
-    (result == votes)
-      == if text.is_blank() { votes == 0 } else { figures.read_whole(text) == votes }
-  }
-
-  if text.is_blank() { 0 } else { Votes.of(try figures.read_whole(text)) }
-}
-
-pub fn read_seats(text: Str) -> Seats? {
-  claim every number: Seats {
-    (result == number) == (number > 0 and figures.read_whole(text) == number)
-  }
-
-  seats = try figures.read_whole(text)
-  if seats == 0 { none } else { Seats.of(seats) }
-}
-
 fn form_blocs(parties: [Party]) -> List<List<Party>> {
   proved require every i, party in parties { party.number == i + 1 }
   claim is_made_of(result, parties)
@@ -336,56 +306,6 @@ pub fn Tally.total_votes(self) -> Int {
   claim never panics
 
   @count.election.total_votes()
-}
-
-// The lists that miss the quorum, in the order of entry.
-pub fn Tally.below_quorum(self) -> List<Party> {
-  claim every party: Party {
-    result.has(party)
-      == any i, members in @blocs { members.has(party) and @count.election.shuts_out(i) }
-  }
-
-  claim every i in 1..result.size { result[i - 1].number <= result[i].number }
-  claim never panics
-  claim terminates
-
-  var found = List<Party>()
-  for bloc, members in @blocs {
-    if @count.election.shuts_out(bloc) { found.extend(members) }
-  }
-
-  found.sorted_by(party => party.number)
-}
-
-pub fn Tally.quorum_line(self) -> Text? {
-  claim (result is none) == (@count.election.quorum == 0)
-
-  if @count.election.quorum == 0 { return none }
-  names = @below_quorum().map(party => party.name)
-  outcome = if names.is_empty() {
-    "Every list reached it."
-  } else {
-    "{figures.listed(names)} missed it."
-  }
-
-  "The quorum of {quorum.describe(@count.election.quorum, @count.election.total_votes())}. {outcome}"
-}
-
-pub fn Obstacle.advice(self) -> Text {
-  limit = figures.whole(max_votes)
-  rule = "must be a whole number up to {limit}, with no point or comma. An apostrophe or a space can only mark thousands."
-  match self {
-    :no_votes => "Enter each list’s votes, and the seats appear here."
-    :no_seats => "Enter the number of seats, and then each list’s votes."
-    :bad_seats => "The seats must be a whole number from 1 to {max_seats}."
-    :bad_quorum => "The quorum must be a number from 0 to {max_percent}, with at most one decimal and no % sign. Leave it blank if there’s none."
-    :all_below_quorum(share, all) => "No list reached the quorum, so no seat is awarded. The quorum of {quorum.describe(share, all)}."
-    :bad_votes(name) => "The votes for {name} {rule}"
-    :bad_candidate_votes(name, candidate) => "The votes for {candidate} ({name}) {rule}"
-    :bad_additional_votes(name) => "The additional votes for {name} {rule}"
-    :too_many_votes(name) =>
-      "The candidates’ votes and additional votes for {name} add up to more than {limit}."
-  }
 }
 
 // What can be counted, but may well be a slip.

@@ -1,9 +1,8 @@
 // A list's candidates and additional votes, which fold away under its row.
 import icons { Icon }
 import ../desk
-import ../rules/figures
+import ../rules/figures { read_votes }
 import ../rules/sheet { CandidateEntry, Entry }
-import ../rules/tally { read_votes }
 import ./paste_dialog { PasteDialog }
 
 pub view CandidateForm(row: Size, entry: Entry, has_mistake: Bool) {

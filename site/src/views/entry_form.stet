@@ -1,10 +1,10 @@
 import icons { Icon }
 import ../desk
-import ../rules/figures
+import ../rules/figures { read_seats }
 import ../rules/quorum { read_quorum }
 import ../rules/quotient { Method, Votes }
 import ../rules/sheet { Color, Entry, letter }
-import ../rules/tally { read_party, read_seats }
+import ../rules/tally { read_party }
 import ./candidate_form { CandidateForm }
 
 table about(method: Method) -> Str {

@@ -3,6 +3,7 @@ import ../desk
 import ../rules/council { Council }
 import ../rules/figures
 import ../rules/mismatch { Mismatch, mismatches }
+import ../rules/quorum_line
 import ../rules/second_verdict
 import ../rules/tally { warnings }
 import ../rules/verdict { Verdict }
@@ -30,7 +31,7 @@ pub view Summary(council: Council) {
     }
     <VerdictBox verdict={Verdict(tally)}/>
     if second_verdict.of(council) is some(second) { <VerdictBox verdict={second}/> }
-    if tally.quorum_line() is some(line) { <p class="quorum">{line}</p> }
+    if quorum_line.of(tally) is some(line) { <p class="quorum">{line}</p> }
   </section>
 }
 
