@@ -112,3 +112,8 @@ pub fn show_on(tab: BrowserTab, medium: Medium) {
 
 // The simulated browser has no undo of its own. Asking for a layout moves a test to Chromium.
 pub fn move_to_chromium(tab: BrowserTab) { _ = tab.bounding_box("Undo") }
+
+// Nameless lists with these votes.
+pub fn sheet_with_votes(votes: [Text], seats: Str = "5") -> Sheet {
+  Sheet { seats, entries: votes.map(text => Entry { votes: text, color: 0 }) }
+}

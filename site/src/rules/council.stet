@@ -95,22 +95,3 @@ pub fn Council.line(self) -> Text {
   seats = figures.counted(@tally.count.election.seats, "seat")
   "{elected} elected + {awaiting} awaiting a tie-break + {vacant} vacant + {unnamed} on lists without candidates = {seats}"
 }
-
-pub fn Council.vacancy_warnings(self) -> List<Text> {
-  var found = List<Text>()
-  for slate in @slates {
-    (name, vacant) = (slate.party.name, slate.vacant())
-    if vacant > 0 {
-      verb = if vacant == 1 { "is" } else { "are" }
-      found.push("{vacant} of {name}’s seats {verb} vacant, since it has too few candidates.")
-    }
-
-    if slate.is_tied and 0 < slate.places.size <= slate.seats {
-      found.push(
-        "If {name} wins its tie-break, that seat will be vacant, since it has too few candidates."
-      )
-    }
-  }
-
-  found
-}

@@ -12,17 +12,13 @@ test "a seat that's open between lists is counted once, even if nobody could fil
   }))
 
   expect council.account() == Account { elected: 1, awaiting: 1, vacant: 2, unnamed: 3 }
-  expect council.vacancy_warnings() == [
-    "2 of Nord’s seats are vacant, since it has too few candidates.",
-    "If Nord wins its tie-break, that seat will be vacant, since it has too few candidates.",
-  ]
 }
 
-test "the account and the vacancies are the plain count's" (small: SmallSheet) {
+test "the account is the plain count's" (small: SmallSheet) {
   if not small.has_votes() { return }
-  var elected = 0, vacant = 0, unnamed = 0, warned = List<Text>()
+  var elected = 0, vacant = 0, unnamed = 0
   for row in 0..small.lists.size {
-    (fewest, most) = small.seat_range(row)
+    (fewest, _) = small.seat_range(row)
     standings = plain_standings(small, row)
     elected += standings.count(it => it == "elected")
     if standings.is_empty() {
@@ -30,17 +26,10 @@ test "the account and the vacancies are the plain count's" (small: SmallSheet) {
       continue
     }
 
-    if fewest > standings.size {
-      vacant += fewest - standings.size
-      warned.push("{fewest - standings.size} of L{row}’s")
-    }
-
-    if most > max(fewest, standings.size) { warned.push("If L{row} wins") }
+    if fewest > standings.size { vacant += fewest - standings.size }
   }
 
   council = Council(tally_of(small.sheet()))
   awaiting = small.seats - elected - vacant - unnamed
   expect council.account() == Account { elected, awaiting, vacant, unnamed }
-  openings = council.vacancy_warnings().map(it => it.split(' ').list()[..3].join(" "))
-  expect openings.sorted() == warned.sorted()
 }

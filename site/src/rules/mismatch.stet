@@ -4,7 +4,7 @@ import ./quotient { Votes }
 import ./sheet { Entry, Sheet }
 import ./tally { counted_figures, party_votes, read_party }
 
-pub data Mismatch { key row: Size, name: Text, sum: Votes, typed: Votes }
+pub data Mismatch { row: Size, name: Text, sum: Votes, typed: Votes }
 
 // The list has candidates, and its sum and its typed votes are both complete, readable and unequal.
 spec fn disagrees(entry: Entry) -> Bool {
@@ -53,9 +53,4 @@ fn mismatch_in(sheet: Sheet, row: Size) -> Mismatch? {
   } else {
     Mismatch { row, name: party.name, sum: party.votes, typed }
   }
-}
-
-pub fn Mismatch.warning(self) -> Text {
-  verb = if @typed == 1 { "was" } else { "were" }
-  "{@name} adds up to {figures.counted(@sum, "party vote")}, but {figures.whole(@typed)} {verb} typed."
 }

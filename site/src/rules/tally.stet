@@ -1,12 +1,11 @@
 // Turns a sheet into a count, and keeps the names and colors that go with its numbers.
-import unicode
 import ./count { Bloc, Count, Election, Position, total }
 import ./figures { read_seats, read_votes }
 import ./obstacle { Obstacle }
 import ./outcomes { can_end_with }
 import ./quorum { read_quorum }
 import ./quotient { Votes, max_lists, max_votes }
-import ./sheet { Alliance, Color, Entry, Sheet, alliance_name, max_candidates }
+import ./sheet { Alliance, Color, Entry, Sheet, max_candidates }
 
 part proofs/tally
 
@@ -306,81 +305,4 @@ pub fn Tally.total_votes(self) -> Int {
   claim never panics
 
   @count.election.total_votes()
-}
-
-// What can be counted, but may well be a slip.
-pub fn warnings(sheet: Sheet) -> List<Text> {
-  var found = List<Text>(), blank = List<Text>(), names = Set<Text>()
-  alliances = sheet.alliance_choices().filter(alliance => sheet.lists_in(alliance) > 1)
-  alliance_names = Map.of(alliances.map(alliance_name), name => (unicode.name_key(name), name))
-  for row, entry in sheet.entries {
-    name = sheet.name_of(row)
-    name_key = unicode.name_key(name)
-    if entry.candidates.is_empty() and entry.votes.is_blank() { blank.push(name) }
-    if names.has(name_key) { found.push("List {row + 1} repeats the name {name}.") }
-    names.add(name_key)
-    if alliance_names.get(name_key) is some(alliance) {
-      found.push("List {row + 1} has the same name as {alliance}.")
-    }
-
-    if entry.alliance is some(joined) and sheet.lists_in(joined) == 1 {
-      found.push("{alliance_name(joined)} has only {name}, which is counted as standing alone.")
-    }
-  }
-
-  if not blank.is_empty() {
-    found.insert(
-      0,
-      "No votes are entered for {figures.listed(blank)}, so this result is provisional.",
-    )
-  }
-
-  found + blank_candidates(sheet) + repeated_candidates(sheet)
-}
-
-fn blank_candidates(sheet: Sheet) -> List<Text> {
-  var found = List<Text>(), lack_additional = List<Text>()
-  for row, entry in sheet.entries {
-    if entry.candidates.is_empty() { continue }
-    var blank = List<Text>()
-    for at, candidate in entry.candidates {
-      if candidate.votes.is_blank() { blank.push(candidate.name_in(at)) }
-    }
-
-    name = sheet.name_of(row)
-    if not blank.is_empty() {
-      found.push(
-        "No votes are entered for {figures.listed(blank)} ({name}), so this result is provisional."
-      )
-    }
-
-    if entry.additional_votes.is_blank() { lack_additional.push(name) }
-  }
-
-  if not lack_additional.is_empty() {
-    found.push(
-      "No additional votes are entered for {figures.listed(lack_additional)}, so this result is provisional."
-    )
-  }
-
-  found
-}
-
-data Namesakes { name: Text, places: List<Text> = [], is_typed: Bool = false }
-
-// Every list can have a nameless "Candidate 1", so a name only repeats if somebody typed it.
-fn repeated_candidates(sheet: Sheet) -> List<Text> {
-  var by_name = Map<Text, Namesakes>()
-  for row, entry in sheet.entries {
-    for at, candidate in entry.candidates {
-      name = candidate.name_in(at)
-      edit namesakes = by_name.get_or_insert(unicode.name_key(name), Namesakes { name })
-      namesakes.places.push("{sheet.name_of(row)}’s row {at + 1}")
-      if not candidate.name.is_blank() { namesakes.is_typed = true }
-    }
-  }
-
-  by_name.values()
-    .filter(it => it.is_typed and it.places.size > 1)
-    .map(it => "The name {it.name} is repeated, in {figures.listed(it.places)}.")
 }

@@ -2,17 +2,14 @@ import icons { Icon }
 import ../desk
 import ../rules/council { Council }
 import ../rules/figures
-import ../rules/mismatch { Mismatch, mismatches }
 import ../rules/quorum_line
 import ../rules/second_verdict
-import ../rules/tally { warnings }
 import ../rules/verdict { Verdict }
+import ../rules/warnings { Warning }
 
 pub view Summary(council: Council) {
   tally = council.tally
   election = tally.count.election
-  slips = warnings(desk.current) + council.vacancy_warnings()
-  mismatched = mismatches(desk.current)
 
   <section class="part" aria-labelledby="result-title" tabindex="-1">
     <hgroup>
@@ -23,25 +20,35 @@ pub view Summary(council: Council) {
         "{figures.counted(election.seats, "seat")} · {figures.counted(tally.total_votes(), "vote")} · {election.method.title}"
       </p>
     </hgroup>
-    if not (mismatched.is_empty() and slips.is_empty()) {
-      <ul class="alert warning">
-        for found in mismatched { <MismatchWarning found={found}/> }
-        for i, slip in slips key i { <li>{slip}</li> }
-      </ul>
-    }
+    <WarningList all={warnings.all(desk.current, council)}/>
     <VerdictBox verdict={Verdict(tally)}/>
     if second_verdict.of(council) is some(second) { <VerdictBox verdict={second}/> }
     if quorum_line.of(tally) is some(line) { <p class="quorum">{line}</p> }
   </section>
 }
 
-view MismatchWarning(found: Mismatch) {
+// A warning with a button is keyed by its list, so that a double click can't reach the next one's.
+view WarningList(all: List<Warning>) {
+  if not all.is_empty() {
+    <ul class="alert warning">
+      for i, warning in all key (warning.typed_row is none, warning.typed_row else i) {
+        if warning.typed_row is some(row) {
+          <MismatchWarning row={row} text={warning.text}/>
+        } else {
+          <li>{warning.text}</li>
+        }
+      }
+    </ul>
+  }
+}
+
+view MismatchWarning(row: Size, text: Str) {
   <li class="mismatch">
-    <span id="mismatch-{found.row}">{found.warning()}</span>
+    <span id="mismatch-{row}">{text}</span>
     <button
       class="small"
-      aria-describedby="mismatch-{found.row}"
-      on.click={desk.change(it => it.entries[found.row].votes = "")}
+      aria-describedby="mismatch-{row}"
+      on.click={desk.change(it => it.entries[row].votes = "")}
     >
       "Clear the typed figure"
     </button>
