@@ -3,13 +3,14 @@ import storage
 import extra/undo
 import widgets/dialog
 import ./examples { Example }
+import ./rules/field { Field }
 import ./rules/sheet { Sheet }
 import ./rules/tally { read_sheet }
 
 var history = undo.History<Sheet>.new(max_steps: 200)
 
 // The field that the latest change was typed in, until it's left. That typing is one step to undo.
-var typing_in: Text? = none
+var typing_in: Field? = none
 
 // How often the sheet has been replaced by another tab, or by what a crash had taken.
 var outside_changes = 0
@@ -38,9 +39,9 @@ pub fn change(make_change: fn(edit Sheet)) {
   save(changed)
 }
 
-pub fn type_in(field: Str, make_change: fn(edit Sheet)) {
+pub fn type_in(field: Field, text: Str) {
   var changed = copy @current
-  make_change(edit changed)
+  field.write(edit changed, text)
   if @typing_in != field { @history.record(@current) }
   save(changed)
   @typing_in = field

@@ -48,10 +48,7 @@ pub view CandidateForm(row: Size, entry: Entry, has_mistake: Bool) {
             inputmode="numeric"
             autocomplete="off"
             value={entry.additional_votes}
-            on.input={desk.type_in(
-              "additional {row}",
-              it => it.entries[row].additional_votes = value,
-            )}
+            on.input={desk.type_in(:additional_votes(row), value)}
           />
         </label>
       }
@@ -99,7 +96,7 @@ view CandidateRow(row: Size, at: Size, candidate: CandidateEntry, size: Size) {
       autocomplete="off"
       enterkeyhint="next"
       value={candidate.name}
-      on.input={desk.type_in("name {row} {at}", it => it.entries[row].candidates[at].name = value)}
+      on.input={desk.type_in(:candidate_name(row, at), value)}
       on.keydown.enter={Window.focus("figure-{@list}-{@number}")}
     />
     <input
@@ -111,10 +108,7 @@ view CandidateRow(row: Size, at: Size, candidate: CandidateEntry, size: Size) {
       autocomplete="off"
       enterkeyhint="next"
       value={candidate.votes}
-      on.input={desk.type_in(
-        "votes {row} {at}",
-        it => it.entries[row].candidates[at].votes = value,
-      )}
+      on.input={desk.type_in(:candidate_votes(row, at), value)}
       on.keydown.enter={Window.focus("figure-{@list}-{@number + 1}")}
     />
     // As with a list's cross, the key drops the rest of a double click.

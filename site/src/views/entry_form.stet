@@ -29,7 +29,7 @@ pub view EntryForm() {
         id="title"
         value={desk.current.title}
         placeholder="Commune and date"
-        on.input={desk.type_in("title", it => it.title = value)}
+        on.input={desk.type_in(:title, value)}
       />
     </label>
     <div class="settings">
@@ -41,7 +41,7 @@ pub view EntryForm() {
           autocomplete="off"
           aria-invalid={not @seats.is_blank() and read_seats(@seats) is none}
           value={@seats}
-          on.input={desk.type_in("seats", it => it.seats = value)}
+          on.input={desk.type_in(:seats, value)}
         />
       </label>
       <label>
@@ -53,7 +53,7 @@ pub view EntryForm() {
           placeholder="None"
           aria-invalid={read_quorum(desk.current.quorum) is none}
           value={desk.current.quorum}
-          on.input={desk.type_in("quorum", it => it.quorum = value)}
+          on.input={desk.type_in(:quorum, value)}
         />
       </label>
       <label class="method">
@@ -112,7 +112,7 @@ view EntryRow(row: Size, entry: Entry) {
       placeholder="List {@number}"
       autocomplete="off"
       value={entry.name}
-      on.input={desk.type_in("name {row}", it => it.entries[row].name = value)}
+      on.input={desk.type_in(:list_name(row), value)}
     />
     <input
       class="votes"
@@ -122,7 +122,7 @@ view EntryRow(row: Size, entry: Entry) {
       inputmode="numeric"
       autocomplete="off"
       value={if @has_candidates { @sum } else { entry.votes }}
-      on.input={desk.type_in("votes {row}", it => it.entries[row].votes = value)}
+      on.input={desk.type_in(:list_votes(row), value)}
     />
     <select
       aria-label="Alliance of list {@number}"
