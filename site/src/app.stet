@@ -8,8 +8,9 @@ import ./rules/council { Council }
 import ./rules/count { Round }
 import ./rules/seating
 import ./rules/tally { Tally }
+import ./saving
 import ./sharing { LinkQuestion }
-import ./undoing
+import ./undo_keys
 import ./views/chamber { Chamber }
 import ./views/elected { Elected }
 import ./views/entry_form { EntryForm }
@@ -24,8 +25,8 @@ const config = site.Config { base: "./" }
 view Page() {
   <div
     class="page"
-    on.keydown={undoing.on_key(event)}
-    on.beforeinput={undoing.before_input(event.handle)}
+    on.keydown={undo_keys.on_key(event)}
+    on.beforeinput={undo_keys.before_input(event.handle)}
   >
     <header class="masthead">
       <hgroup>
@@ -34,7 +35,7 @@ view Page() {
       </hgroup>
       <Toolbar/>
     </header>
-    if desk.is_lost {
+    if saving.is_lost {
       <p class="alert warning lost" role="alert">
         "Your saved count couldn’t be read. Please enter it again."
       </p>

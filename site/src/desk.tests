@@ -5,6 +5,7 @@ import ./steps {
   elected, five_seats, legend, move_to_chromium, open_count, open_sheet, seats_with_quorum,
   seats_without_quorum, thirty_seats,
 }
+import ./examples { Example }
 
 with test_tabs
 

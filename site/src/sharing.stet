@@ -6,7 +6,10 @@ import router
 import widgets/dialog
 import widgets/toasts
 import ./desk
+import ./recovery
+import ./replacing
 import ./rules/sheet { Sheet }
+import ./saving
 
 const marker = "count="
 
@@ -35,7 +38,7 @@ task open_link {
   code = fragment.strip_prefix(marker) else return
   if decode(code) is some(shared) {
     // After a crash, the sheet may not be the latest yet, and saving over it could lose that.
-    await race(() => { _ = await desk.wait_for_recovery() }, () => await sleep(longest_wait))
+    await race(() => { _ = await recovery.replaces_sheet() }, () => await sleep(longest_wait))
     accept_or_offer(shared)
     reopen_after_recovery(shared)
   } else {
@@ -50,11 +53,11 @@ task open_link {
 action reopen_after_recovery(shared: Sheet) {
   restart if running
 
-  if await desk.wait_for_recovery() { accept_or_offer(shared) }
+  if await recovery.replaces_sheet() { accept_or_offer(shared) }
 }
 
 fn accept_or_offer(shared: Sheet) {
-  if desk.would_lose_work(shared) { @offered = shared } else { accept(shared) }
+  if replacing.would_lose_work(shared) { @offered = shared } else { accept(shared) }
 }
 
 // `dialog.confirm` won't do here, since it's declined when a link is opened in the same tab.
@@ -63,7 +66,7 @@ pub view LinkQuestion() {
 
   <dialog.AlertDialog class="confirm" aria-labelledby="link-question" on.close={@offered = none}>
     <h2 id="link-question">"Open the count in this link?"</h2>
-    <p>{desk.replacement_warning}</p>
+    <p>{replacing.warning}</p>
     <div class="confirm-buttons">
       <button on.click={@offered = none}>"Keep mine"</button>
       <button class="primary" on.click={accept(shared)}>"Replace"</button>
@@ -73,7 +76,7 @@ pub view LinkQuestion() {
 
 fn accept(shared: Sheet) {
   // The change ends the page's own notice, which may not have been seen yet.
-  if desk.is_lost {
+  if saving.is_lost {
     message = "Your saved count couldn’t be read. These figures are from the link."
     toasts.show(message, kind: :error, duration: 0s)
   }

@@ -1,31 +1,47 @@
-// The browser has an undo of its own, which goes to whichever field was last typed in and takes
-// back a part of that typing. The sheet's Undo and Redo take its place, except in a dialog.
-import browser
-import page
-import widgets/shortcuts
-import ./desk
+// The steps that Undo and Redo move through.
+import extra/undo
+import ./rules/field { Field }
+import ./rules/sheet { Sheet }
 
-// `shortcuts.Listener` won't do here, since it leaves these keys to a text field.
-pub fn on_key(event: KeyEvent) {
-  if is_dialog_open() { return }
-  match shortcuts.keys_of(event) else "" {
-    "mod+z" => desk.step_back()
-    "mod+shift+z" => desk.step_forward()
-    "mod+y" if event.ctrl => desk.step_forward()
-    else => return
-  }
+var history = undo.History<Sheet>.new(max_steps: 200)
 
-  event.prevent_default()
+// The field whose typing is the latest step, until that step ends. Leaving a field ends its step,
+// but the page isn't always told: text that's dropped in from another window moves no focus.
+var typing_in: Field? = none
+
+pub live can_undo = @history.can_undo()
+pub live can_redo = @history.can_redo()
+
+// Makes a change as a step of its own.
+pub fn change(edit sheet: Sheet, make_change: fn(edit Sheet)) {
+  @history.change(edit sheet, make_change)
+  end_typing()
 }
 
-// The browser's menus reach its undo with no key.
-pub fn before_input(handle: EventHandle) {
-  event = browser.event_of(handle)?.as<InputEvent>() else return
-  if event.input_type is not ("historyUndo" | "historyRedo") { return }
-  if event.target_element?.closest("dialog") is not none { return }
-  event.prevent_default()
-  if is_dialog_open() { return }
-  if event.input_type == "historyUndo" { desk.step_back() } else { desk.step_forward() }
+// All the typing in one visit to a field is one step.
+pub fn type_in(edit sheet: Sheet, field: Field, text: Str) {
+  if @typing_in != field { @history.record(sheet) }
+  field.write(edit sheet, text)
+  @typing_in = field
 }
 
-fn is_dialog_open() -> Bool { page.exists("dialog[open]") }
+pub fn end_typing() { @typing_in = none }
+
+// Returns false if there's no step to undo.
+pub fn step_back(edit sheet: Sheet) -> Bool {
+  has_moved = @history.undo(edit sheet)
+  if has_moved { end_typing() }
+  has_moved
+}
+
+// Returns false if there's no step to redo.
+pub fn step_forward(edit sheet: Sheet) -> Bool {
+  has_moved = @history.redo(edit sheet)
+  if has_moved { end_typing() }
+  has_moved
+}
+
+pub fn forget_steps() {
+  @history.clear()
+  end_typing()
+}

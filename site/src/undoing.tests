@@ -90,7 +90,7 @@ test "Undo keeps the last 200 steps" {
   expect tab.is_disabled("Undo") and tab.value("Election") == "1"
 }
 
-table Field        | label: Str {
+table Input        | label: Str {
   title            | "Election"
   seats            | "Seats to fill"
   quorum           | "Quorum in %"
@@ -118,7 +118,7 @@ test "a step is one visit's typing or one other change, and Undo and Redo move b
   set_time_limit(120s)
 
   // Opening the page is slow, so each field has one long session, in which most keys are its own.
-  usual = each(Field.all)
+  usual = each(Input.all)
   var rng = random.new(u64(Int(usual)))
   tab = open_sheet(Sheet {
     seats: "1",
@@ -128,12 +128,12 @@ test "a step is one visit's typing or one other change, and Undo and Redo move b
   tab.click("Candidates of list 1")
 
   // The sheet after each step, which of those is shown, and the field whose step is still open.
-  var states: List<Text> = [saved(tab)], at = 0, visited: Field? = none
+  var states: List<Text> = [saved(tab)], at = 0, visited: Input? = none
   for _ in 0..80 {
     move = Move.all[rng.below(Move.all.size)]
     match move {
       :key | :two_keys | :key_elsewhere => {
-        field = if move == :key_elsewhere { Field.all[rng.below(Field.all.size)] } else { usual }
+        field = if move == :key_elsewhere { Input.all[rng.below(Input.all.size)] } else { usual }
         tab.press_in(field.label, "end")
         for _ in 0..if move == :two_keys { 2 } else { 1 } { tab.press("1") }
         if visited != field { at += 1 }

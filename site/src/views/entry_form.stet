@@ -5,6 +5,7 @@ import ../rules/quorum { read_quorum }
 import ../rules/quotient { Method, Votes }
 import ../rules/sheet { Color, Entry, letter }
 import ../rules/tally { read_party }
+import ../undoing
 import ./candidate_form { CandidateForm }
 
 table about(method: Method) -> Str {
@@ -21,7 +22,7 @@ pub view EntryForm() {
     Window.focus("name-{desk.current.entries.size}")
   }
 
-  <section class="part" aria-labelledby="entry-title" on.focusout={desk.leave_field()}>
+  <section class="part" aria-labelledby="entry-title" on.focusout={undoing.end_typing()}>
     <h2 id="entry-title">"The count"</h2>
     <label>
       "Election"

@@ -2,19 +2,21 @@ import icons { Icon }
 import widgets/menus
 import ../desk
 import ../examples { Example }
+import ../replacing
 import ../rules/sheet { Sheet }
 import ../sharing
+import ../undoing
 
 action start_new_count() {
   skip if running
 
-  if await desk.replace_with(Sheet.blank(), "Start a new count?") { Window.focus("title") }
+  if await replacing.replace_with(Sheet.blank(), "Start a new count?") { Window.focus("title") }
 }
 
 action open_example(example: Example) {
   skip if running
 
-  _ = await desk.replace_with(example.sheet(), "Open this example?")
+  _ = await replacing.replace_with(example.sheet(), "Open this example?")
 }
 
 pub view Toolbar() {
@@ -23,7 +25,7 @@ pub view Toolbar() {
       class="ghost icon"
       aria-label="Undo"
       data-tip="Undo"
-      disabled={not desk.can_undo}
+      disabled={not undoing.can_undo}
       on.click={desk.step_back()}
     >
       <Icon name={icons.undo_2}/>
@@ -32,7 +34,7 @@ pub view Toolbar() {
       class="ghost icon"
       aria-label="Redo"
       data-tip="Redo"
-      disabled={not desk.can_redo}
+      disabled={not undoing.can_redo}
       on.click={desk.step_forward()}
     >
       <Icon name={icons.redo_2}/>
