@@ -13,9 +13,6 @@ import ./saving
 
 const marker = "count="
 
-// A link is opened after this long, even if the browser's storage hasn't answered.
-const longest_wait = 3s
-
 // The sheet from a link, while the page asks whether to open it.
 var offered: Sheet? = none
 
@@ -38,9 +35,8 @@ task open_link {
   code = fragment.strip_prefix(marker) else return
   if decode(code) is some(shared) {
     // After a crash, the sheet may not be the latest yet, and saving over it could lose that.
-    await race(() => { _ = await recovery.replaces_sheet() }, () => await sleep(longest_wait))
-    accept_or_offer(shared)
-    reopen_after_recovery(shared)
+    await recovery.allow_time()
+    present(shared)
   } else {
     toasts.show("That link is damaged, so its count wasn’t opened.", kind: :error, duration: 0s)
   }
@@ -49,10 +45,12 @@ task open_link {
   router.replace("#")
 }
 
-// A recovery that the link didn't wait for would take its place.
-action reopen_after_recovery(shared: Sheet) {
+// Shows or offers a link's figures, and does so again if a late recovery takes their place. This is
+// an action so that it outlasts `open_link`, which starts over once it has cleared the address.
+action present(shared: Sheet) {
   restart if running
 
+  accept_or_offer(shared)
   if await recovery.replaces_sheet() { accept_or_offer(shared) }
 }
 
