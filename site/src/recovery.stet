@@ -4,7 +4,9 @@ import ./saving
 const longest_wait = 3s
 
 // Gives the recovery time to end, but doesn't let a slow disk hold up the page.
-pub fn allow_time() { await race(() => await wait_until_over(), () => await sleep(longest_wait)) }
+pub fn allow_time() {
+  await race(() => await wait_until_over(), () => await sleep(longest_wait))
+}
 
 // Whether the sheet is replaced between now and the recovery's end, however long that takes.
 pub fn replaces_sheet() -> Bool {

@@ -55,14 +55,15 @@ pub data Account { elected: Int, awaiting: Int, vacant: Int, unnamed: Int }
 pub fn Council.account(self) -> Account {
   spec count = @tally.count
   claim result.elected + result.awaiting + result.vacant + result.unnamed == count.election.seats
-  claim result.elected == @slates.sum(slate => slate.places.count(it => it.standing == :elected))
-  claim result.vacant == @slates.sum(slate => if slate.places.size > 0 {
-    max(slate.seats - slate.places.size, 0)
+  claim result.elected == @slates.sum(slate => slate.placings.count(it => it.standing == :elected))
+  claim result.vacant == @slates.sum(slate => if slate.placings.size > 0 {
+    max(slate.seats - slate.placings.size, 0)
   } else {
     0
   })
 
-  claim result.unnamed == @slates.sum(slate => if slate.places.size == 0 { slate.seats } else { 0 })
+  claim result.unnamed
+    == @slates.sum(slate => if slate.placings.size == 0 { slate.seats } else { 0 })
 
   // No seat that's open between lists is taken for a settled one.
   claim result.awaiting >= count.open()

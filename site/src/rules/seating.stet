@@ -74,13 +74,13 @@ fn seats_of_bloc(bloc: Size, inner: Split) -> List<Seat> {
   all
 }
 
-// A place in a half circle of radius 1. `turn` goes from 0 on the left to 1 on the right.
-pub data Place { turn: F64, radius: F64 }
+// A point in a half circle of radius 1. `turn` goes from 0 on the left to 1 on the right.
+pub data Point { turn: F64, radius: F64 }
 
-pub fn Place.x(self) -> F64 { -@radius * (@turn * pi).cos() }
-pub fn Place.y(self) -> F64 { -@radius * (@turn * pi).sin() }
+pub fn Point.x(self) -> F64 { -@radius * (@turn * pi).cos() }
+pub fn Point.y(self) -> F64 { -@radius * (@turn * pi).sin() }
 
-pub data Plan { places: List<Place>, seat_radius: F64 }
+pub data Plan { points: List<Point>, seat_radius: F64 }
 
 // The middle of the chamber is kept clear.
 const floor_radius = 0.4
@@ -93,17 +93,17 @@ pub fn plan(size: Size) -> Plan {
   depth = (1.0 - floor_radius) / max(F64(rows), 1.6)
   radii = List.filled_by(rows, row => 1.0 - depth * (F64(rows - row) - 0.5))
 
-  var places = List<Place>(), spacing = depth
+  var points = List<Point>(), spacing = depth
   for row, radius in radii {
-    share = F64(size - places.size) * radius / radii[row..].sum()
+    share = F64(size - points.size) * radius / radii[row..].sum()
     in_row = share.round().to_int_clamped(1, size)
     for i in 0..in_row {
-      places.push(Place { turn: (F64(i) + 0.5) / F64(in_row), radius })
+      points.push(Point { turn: (F64(i) + 0.5) / F64(in_row), radius })
     }
 
     spacing = min(spacing, 2.0 * radius * (pi / 2.0 / F64(in_row)).sin())
   }
 
-  places.sort_with((a, b) => a.turn < b.turn)
-  Plan { places, seat_radius: 0.44 * spacing }
+  points.sort_with((a, b) => a.turn < b.turn)
+  Plan { points, seat_radius: 0.44 * spacing }
 }

@@ -7,13 +7,13 @@ test "an open seat belongs to the round whose tie-break it awaits" {
 
 test "a chamber of any size has its seats from left to right, and no two overlap" {
   for size in 1..=200 {
-    Plan { places, seat_radius } = plan(size)
-    expect places.size == size
-    expect places.map(place => place.turn) == places.map(place => place.turn).sorted()
-    points = places.map(place => (place.x(), place.y()))
-    for i, (x, y) in points {
-      expect places[i].radius + seat_radius <= 1.0 and y + seat_radius <= 0.0
-      expect points[..i].all(other => (other.0 - x).hypot(other.1 - y) > 2.0 * seat_radius)
+    Plan { points, seat_radius } = plan(size)
+    expect points.size == size
+    expect points.map(point => point.turn) == points.map(point => point.turn).sorted()
+    centers = points.map(point => (point.x(), point.y()))
+    for i, (x, y) in centers {
+      expect points[i].radius + seat_radius <= 1.0 and y + seat_radius <= 0.0
+      expect centers[..i].all(other => (other.0 - x).hypot(other.1 - y) > 2.0 * seat_radius)
     }
   }
 }

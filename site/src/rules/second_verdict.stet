@@ -1,30 +1,30 @@
 // Says in words how firm it is who is elected, given the lists' seats.
 import ./council { Council }
 import ./figures { counted, listed }
-import ./slate { Place, Slate }
+import ./slate { Placing, Slate }
 import ./verdict { Verdict, tie_advice }
 
 // Three ballots that name someone twice.
 const close_lead = 6
 
 // An elected candidate, and a substitute on the same list.
-pub data Lead { number: Int, list: Text, holder: Place, rival: Place }
+pub data Lead { number: Int, list: Text, holder: Placing, rival: Placing }
 
 pub fn Lead.votes(self) -> Int { @holder.votes - @rival.votes }
 
 pub spec fn is_lead_on(slate: Slate, lead: Lead) -> Bool {
   lead.number == slate.party.number
     and lead.list == slate.party.name
-    and slate.places.has(lead.holder)
-    and slate.places.has(lead.rival)
+    and slate.placings.has(lead.holder)
+    and slate.placings.has(lead.rival)
     and lead.holder.standing == :elected
     and lead.rival.standing == :substitute
 }
 
 // Each of the list's elected candidates has more than this many votes over each of its substitutes.
 pub spec fn leads_exceed(slate: Slate, votes: Int) -> Bool {
-  every holder in slate.places {
-    every rival in slate.places {
+  every holder in slate.placings {
+    every rival in slate.placings {
       if holder.standing == :elected and rival.standing == :substitute {
         holder.votes - rival.votes > votes
       }
@@ -33,13 +33,13 @@ pub spec fn leads_exceed(slate: Slate, votes: Int) -> Bool {
 }
 
 pub spec fn has_no_lead(slate: Slate) -> Bool {
-  (every place in slate.places { place.standing != :elected })
-    or every place in slate.places { place.standing != :substitute }
+  (every placing in slate.placings { placing.standing != :elected })
+    or every placing in slate.placings { placing.standing != :substitute }
 }
 
 pub fn of(council: Council) -> Verdict? {
   spec is_tied = any slate in council.slates {
-    any place in slate.places { place.standing == :awaiting }
+    any placing in slate.placings { placing.standing == :awaiting }
   }
 
   claim (result is some(verdict) and verdict.firmness == :tied) == is_tied
@@ -56,7 +56,7 @@ pub fn of(council: Council) -> Verdict? {
   claim never panics
   claim terminates
 
-  if council.slates.any(slate => slate.places.any(place => place.standing == :awaiting)) {
+  if council.slates.any(slate => slate.placings.any(placing => placing.standing == :awaiting)) {
     return tied(council)
   }
 
@@ -91,8 +91,8 @@ fn lead_on(slate: Slate) -> Lead? {
     none => has_no_lead(slate)
   }
 
-  holder = try slate.places.filter(it => it.standing == :elected).min_by(it => it.votes)
-  rival = try slate.places.filter(it => it.standing == :substitute).min_by(it => -Int(it.votes))
+  holder = try slate.placings.filter(it => it.standing == :elected).min_by(it => it.votes)
+  rival = try slate.placings.filter(it => it.standing == :substitute).min_by(it => -Int(it.votes))
   Lead { number: slate.party.number, list: slate.party.name, holder, rival }
 }
 
@@ -101,7 +101,8 @@ fn tied(council: Council) -> Verdict {
 
   // Otherwise the first verdict has just said it.
   if council.tally.count.open() == 0 { details.push(tie_advice) }
-  waiting = council.slates.sum(slate => slate.places.count(place => place.standing == :awaiting))
+  waiting =
+    council.slates.sum(slate => slate.placings.count(placing => placing.standing == :awaiting))
   verb = if waiting == 1 { "awaits" } else { "await" }
   Verdict {
     firmness: :tied,
@@ -112,7 +113,8 @@ fn tied(council: Council) -> Verdict {
 
 // Those who wait on one list all have the same votes, since only one of its seats can be open.
 fn describe_wait(slate: Slate) -> Text? {
-  names = slate.places.filter(place => place.standing == :awaiting).map(place => place.name)
+  names =
+    slate.placings.filter(placing => placing.standing == :awaiting).map(placing => placing.name)
   if names.is_empty() { return none }
   (who, list) = (listed(names), slate.party.name)
   if not slate.is_tied { return "On {list}, {who} wait because of their equal votes." }

@@ -13,7 +13,7 @@ pub table Standing | title: Str {
 }
 
 // A candidate's result. The row is the one that they were entered in, from 0.
-pub data Place { key row: Size, name: Text, votes: Votes, rank: Int, standing: Standing }
+pub data Placing { key row: Size, name: Text, votes: Votes, rank: Int, standing: Standing }
 
 // A list's result. It's sure of its seats, and if it's tied it may get one more.
 pub type Slate {
@@ -21,11 +21,13 @@ pub type Slate {
   pub readonly party: Party,
   pub readonly seats: Seats,
   pub readonly is_tied: Bool,
-  pub readonly places: List<Place>,
+  pub readonly placings: List<Placing>,
 }
-  // Each candidate has one place, in the order of entry.
-  claim @places.size == @party.candidates.size
-  claim every row, place in @places { place == place_of(@party.candidates, row, @seats, @is_tied) }
+  // Each candidate has one placing, in the order of entry.
+  claim @placings.size == @party.candidates.size
+  claim every row, placing in @placings {
+    placing == placing_of(@party.candidates, row, @seats, @is_tied)
+  }
 
 // A way of breaking the ties between candidates. Of two with equal votes, the lower lot is ahead.
 pub spec data Lots { drawn: List<Int> }
@@ -69,9 +71,9 @@ pub spec fn Slate.is_from(self, tally: Tally) -> Bool {
 pub fn Slate.new(tally: Tally, at: Position) -> Slate {
   require tally.count.election.has(at)
   claim result.at == at and result.is_from(tally)
-  claim every row, place in result.places {
-    (place.standing == :elected) == not can_fare(tally, at, row, false)
-      and (place.standing == :substitute) == not can_fare(tally, at, row, true)
+  claim every row, placing in result.placings {
+    (placing.standing == :elected) == not can_fare(tally, at, row, false)
+      and (placing.standing == :substitute) == not can_fare(tally, at, row, true)
   } by {
     outcomes_of_candidate(tally, at, row)
   }
@@ -81,12 +83,12 @@ pub fn Slate.new(tally: Tally, at: Position) -> Slate {
 
   party = tally.party(at)
   (seats, is_tied) = (tally.count.seats(at), tally.count.is_tied(at))
-  places =
-    List.filled_by(party.candidates.size, row => place_of(party.candidates, row, seats, is_tied))
-  Slate { at, party, seats, is_tied, places }
+  placings =
+    List.filled_by(party.candidates.size, row => placing_of(party.candidates, row, seats, is_tied))
+  Slate { at, party, seats, is_tied, placings }
 }
 
-pub fn place_of(candidates: [Candidate], row: Size, seats: Seats, is_tied: Bool) -> Place {
+pub fn placing_of(candidates: [Candidate], row: Size, seats: Seats, is_tied: Bool) -> Placing {
   require row < candidates.size
   claim result.name == candidates[row].name and result.votes == candidates[row].votes
   claim result.rank == 1 + candidates.count(other => other.votes > result.votes)
@@ -105,13 +107,13 @@ pub fn place_of(candidates: [Candidate], row: Size, seats: Seats, is_tied: Bool)
     :awaiting
   }
 
-  Place { row, name: own.name, votes: own.votes, rank: first, standing }
+  Placing { row, name: own.name, votes: own.votes, rank: first, standing }
 }
 
 // Nobody on a list below the quorum is elected, or is left hoping.
 pub proof fn shut_out_candidates_are_substitutes(tally: Tally, slate: Slate) {
   require slate.is_from(tally) and tally.count.election.shuts_out(slate.at.bloc)
-  claim every place in slate.places { place.standing == :substitute }
+  claim every placing in slate.placings { placing.standing == :substitute }
 
   shut_out_list_has_nothing(tally.count, slate.at)
 }
@@ -129,34 +131,34 @@ pub proof fn order_decides_nothing(
   require row < entered.size and new_row < reordered.size
   require entered[row].votes == reordered[new_row].votes
 
-  spec before = place_of(entered, row, seats, is_tied)
-  spec after = place_of(reordered, new_row, seats, is_tied)
+  spec before = placing_of(entered, row, seats, is_tied)
+  spec after = placing_of(reordered, new_row, seats, is_tied)
   claim before.standing == after.standing and before.rank == after.rank
 }
 
 // The most votes come first, and equal votes stay in the order of entry.
-pub fn Slate.ranked(self) -> List<Place> {
-  claim is_permutation(result, @places)
+pub fn Slate.ranked(self) -> List<Placing> {
+  claim is_permutation(result, @placings)
   claim every i in 1..result.size { result[i - 1].votes >= result[i].votes }
 
-  @places.sorted_by(place => -Int(place.votes))
+  @placings.sorted_by(placing => -Int(placing.votes))
 }
 
 pub fn Slate.elected(self) -> Int {
   // A list never has more people elected than seats that it's sure of.
   claim result <= @seats by { elected_fit(self) }
 
-  @places.count(place => place.standing == :elected)
+  @placings.count(placing => placing.standing == :elected)
 }
 
 // Of the seats that the list is sure of, those that it has candidates for.
-pub fn Slate.filled(self) -> Int { min(Int(@seats), Int(@places.size)) }
+pub fn Slate.filled(self) -> Int { min(Int(@seats), Int(@placings.size)) }
 
 // A list that's entered without candidates is taken to have enough.
 pub fn Slate.vacant(self) -> Int {
-  if @places.is_empty() { 0 } else { @seats - @filled() }
+  if @placings.is_empty() { 0 } else { @seats - @filled() }
 }
 
 pub fn Slate.unnamed(self) -> Int {
-  if @places.is_empty() { @seats } else { 0 }
+  if @placings.is_empty() { @seats } else { 0 }
 }

@@ -6,7 +6,7 @@ fn results(sheet: Sheet) -> List<Text> {
   tally = tally_of(sheet)
   tally.positions()
     .flat_map(at => Slate(tally, at).ranked())
-    .map(place => "{place.rank} {place.name} {place.standing.name}")
+    .map(placing => "{placing.rank} {placing.name} {placing.standing.name}")
 }
 
 expect results(five_seats()) == [
@@ -24,7 +24,7 @@ test "a standing is what following every tie-break gives" (small: SmallSheet) {
   tally = tally_of(small.sheet())
   for at in tally.positions() {
     slate = Slate(tally, at)
-    expect slate.places.map(place => Text(place.standing.title))
+    expect slate.placings.map(placing => Text(placing.standing.title))
       == plain_standings(small, slate.party.number - 1)
   }
 }

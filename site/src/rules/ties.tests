@@ -1,9 +1,10 @@
 import ./count { Bloc, Election }
 import ./model { undecided }
 import ./quotient { Method, Seats }
+import ./quotient_table
 import ./ranking
-import ./working { Step }
-import ./worksheet
+import ./swiss_worksheet
+import ./table_steps { Step }
 
 fn ties_of(seats: Seats, take blocs: List<Bloc>) -> List<Tie> {
   all(Count(Election { method: :hagenbach_bischoff, seats, blocs }))
@@ -50,11 +51,12 @@ test "in every tiny election, the ties and each table's marks are the plain coun
 
 fn check_marks(count: Count, round: Round, tied: [Size]) {
   expect ranking.ranked(count, round).filter(it => it.fate == :tied).map(it => it.contender) == tied
-  expect marked(working.quotient_table(count, round, working.deciding_divisors(count, round)))
+  expect marked(quotient_table.steps(count, round, quotient_table.deciding_divisors(count, round)))
     == tied
   if count.election.method == :hagenbach_bischoff {
-    expect marked(worksheet.steps(count.split(round), may_gain_seat: count.may_gain_seat(round)))
-      == tied
+    expect marked(
+      swiss_worksheet.steps(count.split(round), may_gain_seat: count.may_gain_seat(round))
+    ) == tied
   }
 }
 

@@ -141,7 +141,7 @@ fn vacancies(council: Council) -> List<Text> {
       found.push("{vacant} of {name}’s seats {verb} vacant, since it has too few candidates.")
     }
 
-    if slate.is_tied and 0 < slate.places.size <= slate.seats {
+    if slate.is_tied and 0 < slate.placings.size <= slate.seats {
       found.push(
         "If {name} wins its tie-break, that seat will be vacant, since it has too few candidates."
       )

@@ -12,7 +12,7 @@ pub view Elected(council: Council) {
     <p class="account">{council.line()}</p>
     <div class="slates">
       for slate in council.slates key slate.party.number {
-        if slate.places.is_empty() { continue }
+        if slate.placings.is_empty() { continue }
         <SlateTable slate={slate} seats={council.tally.seats_text(slate.at)}/>
       }
     </div>

@@ -1,10 +1,10 @@
 import widgets/tabs
 import ../rules/count { Round }
 import ../rules/figures
+import ../rules/quotient_table
 import ../rules/rounds
+import ../rules/swiss_worksheet
 import ../rules/tally { Tally }
-import ../rules/working
-import ../rules/worksheet
 import ./step_table { StepTable }
 
 table Layout | title: Str {
@@ -42,16 +42,17 @@ view Working(tally: Tally, round: Round, layout: Layout) {
   count = tally.count
   split = count.split(round)
   steps = match layout {
-    :deciding => working.quotient_table(count, round, working.deciding_divisors(count, round))
-    :complete => working.quotient_table(count, round, count.most_seats(round))
-    :on_paper => worksheet.steps(split, may_gain_seat: count.may_gain_seat(round))
+    :deciding => quotient_table.steps(count, round, quotient_table.deciding_divisors(count, round))
+    :complete => quotient_table.steps(count, round, count.most_seats(round))
+    :on_paper => swiss_worksheet.steps(split, may_gain_seat: count.may_gain_seat(round))
   }
 
   <div class="round" class.is-wide={round == :among or split.shares.size > 2}>
     <Heading tally={tally} round={round}/>
     if layout == :on_paper {
       <p class="note">
-        "The distribution number is " <b>{figures.whole(worksheet.distribution_number(split))}</b>
+        "The distribution number is "
+        <b>{figures.whole(swiss_worksheet.distribution_number(split))}</b>
         ", the next whole number above {figures.whole(split.total_votes())} ÷ {split.seats + 1}."
       </p>
     }

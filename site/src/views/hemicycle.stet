@@ -1,7 +1,7 @@
 // The drawing of the chamber.
 import ../rules/figures
 import ../rules/rounds
-import ../rules/seating { Place, Seat }
+import ../rules/seating { Point, Seat }
 import ../rules/tally { Party, Tally }
 import ./paint { channels, is_light }
 
@@ -26,7 +26,7 @@ pub view Hemicycle(tally: Tally, lit: List<Seat>? = none) {
         <Chair
           tally={tally}
           seat={seat}
-          place={@plan.places[i]}
+          point={@plan.points[i]}
           radius={scale * @plan.seat_radius}
         />
       </g>
@@ -39,8 +39,8 @@ pub view Hemicycle(tally: Tally, lit: List<Seat>? = none) {
 }
 
 // A seat has its list's name if there's room, so that the drawing can be read without its colors.
-view Chair(tally: Tally, seat: Seat, place: Place, radius: F64) {
-  (x, y) = (scale * place.x(), scale * place.y())
+view Chair(tally: Tally, seat: Seat, point: Point, radius: F64) {
+  (x, y) = (scale * point.x(), scale * point.y())
 
   match seat {
     :held(at) => {
@@ -115,8 +115,8 @@ view Band(name: Str, bloc: Size, seats: [Seat]) {
   width = F64(seats.count(seat => seat.bloc() == bloc)) / F64(seats.size)
   gap = min(0.008, width / 4.0)
   radius = 1.04 * scale
-  start = Place { turn: from + gap, radius }
-  end = Place { turn: from + width - gap, radius }
+  start = Point { turn: from + gap, radius }
+  end = Point { turn: from + width - gap, radius }
 
   <path class="band" d="M {start.x()} {start.y()} A {radius} {radius} 0 0 1 {end.x()} {end.y()}"/>
 

@@ -4,8 +4,8 @@ import ../rules/count { Round }
 import ../rules/figures
 import ../rules/rounds
 import ../rules/split { Split }
+import ../rules/table_steps { Cell, Step }
 import ../rules/tally { Tally }
-import ../rules/working { Cell, Step }
 import ./tables { one_page }
 
 data Line { step: Size, label: Text }
@@ -25,7 +25,7 @@ fn columns_that_fit(split: Split, places: Int) -> Int {
 }
 
 pub view StepTable(tally: Tally, round: Round, steps: List<Step>) {
-  live places = working.decimal_places(steps)
+  live places = table_steps.decimal_places(steps)
   live all = rounds.entrants(tally, round)
   live tables = @all.size.ceil_div(columns_that_fit(tally.count.split(round), @places))
   live width = @all.size.ceil_div(@tables)

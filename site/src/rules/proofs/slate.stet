@@ -59,11 +59,11 @@ proof fn ahead_is_between(candidates: [Candidate], lots: Lots, row: Size) {
 
 // All who are elected have at least the votes of the last of them.
 proof fn elected_fit(slate: Slate) {
-  claim slate.places.count(place => place.standing == :elected) <= slate.seats
+  claim slate.placings.count(placing => placing.standing == :elected) <= slate.seats
 
-  if slate.places.filter(place => place.standing == :elected).min_by(place => place.votes)
+  if slate.placings.filter(placing => placing.standing == :elected).min_by(placing => placing.votes)
       is some(last) {
-    prove slate.places.count(place => place.standing == :elected)
+    prove slate.placings.count(placing => placing.standing == :elected)
       <= slate.party.candidates.count(other => other.votes >= last.votes)
   }
 }

@@ -3,7 +3,7 @@
 import ./quotient { Method, Total }
 import ./ranking { Fate }
 import ./split { Split }
-import ./working { Cell, Step, numbers }
+import ./table_steps { Cell, Step, numbers }
 
 // The next whole number above the votes divided by one more than the seats.
 pub fn distribution_number(split: Split) -> Int { split.total_votes() / (split.seats + 1) + 1 }
