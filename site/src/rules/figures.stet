@@ -1,6 +1,6 @@
 // Reads and writes numbers in the Swiss way, as in 12’345.67.
 import unicode
-import ./quotient { Quotient, Seats, Tenths, Votes }
+import ./quotient { Quotient, Seats, Votes }
 
 // A blank counts as no votes, so that the result can grow as the sheet is filled in.
 pub fn read_votes(text: Str) -> Votes? {
@@ -60,7 +60,13 @@ spec fn is_in_thousands(text: [u8], mark: u8) -> Bool {
 pub fn whole(number: Int) -> Text { number.with_commas().replace(",", "’") }
 
 pub fn counted(number: Int, noun: Str) -> Text {
-  if number == 1 { "1 {noun}" } else { "{whole(number)} {noun}s" }
+  amount = whole(number)
+  "{amount} {noun_after(amount, noun)}"
+}
+
+// The noun is plural after anything but a plain 1, as in "0 or 1 seats".
+pub fn noun_after(amount: Str, noun: Str) -> Text {
+  if amount == "1" { noun } else { "{noun}s" }
 }
 
 pub fn signed(number: Int) -> Text {
@@ -74,12 +80,13 @@ pub fn percent(part: Int, all: Int) -> Text {
   "{tenths / 10}.{tenths % 10}%"
 }
 
-pub fn divisor(tenths: Tenths) -> Text {
+// Writes 14 as 1.4, and 30 as 3.
+pub fn from_tenths(tenths: Size) -> Text {
   if tenths % 10 == 0 { "{tenths / 10}" } else { "{tenths / 10}.{tenths % 10}" }
 }
 
 pub fn division(quotient: Quotient) -> Text {
-  "{whole(quotient.votes)} ÷ {divisor(quotient.divisor)}"
+  "{whole(quotient.votes)} ÷ {from_tenths(quotient.divisor)}"
 }
 
 // The digits are cut off and never rounded up, as in a long division.

@@ -40,7 +40,7 @@ test "of all short texts, only plain digits and numbers that are written properl
 expect whole(1_234_567) == "1’234’567" and signed(-1200) == "−1’200" and signed(3) == "+3"
 expect counted(1, "seat") == "1 seat" and counted(0, "seat") == "0 seats"
 expect percent(2, 3) == "66.7%" and percent(5, 5) == "100.0%"
-expect divisor(14) == "1.4" and divisor(30) == "3"
+expect from_tenths(14) == "1.4" and from_tenths(30) == "3"
 expect decimal(Quotient { votes: 2000, divisor: 30 }, 2) == "666.66"
 expect listed(["SP"]) == "SP" and listed(["SP", "FDP", "SVP"]) == "SP, FDP and SVP"
 

@@ -50,8 +50,7 @@ pub fn votes_to_miss(quorum: Quorum, votes: Total, all: AllVotes) -> Int? {
 
 // As in "7.5% is 751 votes".
 pub fn describe(quorum: Quorum, all: AllVotes) -> Text {
-  percent = if quorum % 10 == 0 { "{quorum / 10}" } else { "{quorum / 10}.{quorum % 10}" }
-  "{percent}% is {figures.counted(in_votes(quorum, all), "vote")}"
+  "{figures.from_tenths(quorum)}% is {figures.counted(in_votes(quorum, all), "vote")}"
 }
 
 pub fn read_quorum(text: Str) -> Quorum? {

@@ -21,7 +21,7 @@ pub fn steps(count: Count, round: Round, divisors: Int) -> List<Step> {
       )
     })
 
-    all.push(Step { label: "÷ {figures.divisor(split.method.divisor(held))}", cells })
+    all.push(Step { label: "÷ {figures.from_tenths(split.method.divisor(held))}", cells })
   }
 
   all.push(numbers("Seats awarded", split.shares.map(share => Int(share.seats))))

@@ -2,7 +2,7 @@
 import ./council { Council }
 import ./figures { counted, listed }
 import ./slate { Placing, Slate }
-import ./verdict { Verdict, tie_advice }
+import ./verdict { Verdict, tie_advice, tie_headline }
 
 // Three ballots that name someone twice.
 const close_lead = 6
@@ -103,12 +103,7 @@ fn tied(council: Council) -> Verdict {
   if council.tally.count.open() == 0 { details.push(tie_advice) }
   waiting =
     council.slates.sum(slate => slate.placings.count(placing => placing.standing == :awaiting))
-  verb = if waiting == 1 { "awaits" } else { "await" }
-  Verdict {
-    firmness: :tied,
-    headline: "Tie: {counted(waiting, "candidate")} {verb} a tie-break.",
-    details,
-  }
+  Verdict { firmness: :tied, headline: tie_headline(waiting, "candidate"), details }
 }
 
 // Those who wait on one list all have the same votes, since only one of its seats can be open.

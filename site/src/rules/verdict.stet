@@ -242,11 +242,14 @@ fn describe_upset(tally: Tally, upset: Upset) -> Text {
 fn tied(tally: Tally) -> Verdict {
   claim reports_each_tie(result.details, tally)
 
-  open = tally.count.open()
   var details = ties.all(tally.count).map(tie => describe_tie(tally, tie))
   details.push(tie_advice)
-  verb = if open == 1 { "awaits" } else { "await" }
-  Verdict { firmness: :tied, headline: "Tie: {counted(open, "seat")} {verb} a tie-break.", details }
+  Verdict { firmness: :tied, headline: tie_headline(tally.count.open(), "seat"), details }
+}
+
+pub fn tie_headline(waiting: Int, noun: Str) -> Text {
+  verb = if waiting == 1 { "awaits" } else { "await" }
+  "Tie: {counted(waiting, noun)} {verb} a tie-break."
 }
 
 fn describe_tie(tally: Tally, tie: Tie) -> Text {

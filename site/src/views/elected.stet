@@ -43,9 +43,7 @@ view SlateTable(slate: Slate, seats: Str) {
   <div class="slate slate-{@party.number}">
     <h3>
       <Name name={@party.name} colors={[@party.color]}/>
-      <span class="muted">
-        " · {seats} " if seats == "1" { "seat" } else { "seats" }
-      </span>
+      <span class="muted">" · {seats} {figures.noun_after(seats, "seat")}"</span>
     </h3>
     <p class="note">
       "{figures.whole(@party.votes - @party.additional_votes)} for candidates + "

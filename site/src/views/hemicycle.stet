@@ -11,6 +11,7 @@ const scale = 200.0
 pub view Hemicycle(tally: Tally, lit: List<Seat>? = none) {
   live seats = seating.seats(tally.count)
   live plan = seating.plan(@seats.size)
+  live size = figures.whole(@seats.size)
 
   <svg
     class="hemicycle"
@@ -31,10 +32,8 @@ pub view Hemicycle(tally: Tally, lit: List<Seat>? = none) {
         />
       </g>
     }
-    <text class="size" y="-22">"{@seats.size}"</text>
-    <text class="caption" y="-4">
-      if @seats.size == 1 { "seat" } else { "seats" }
-    </text>
+    <text class="size" y="-22">{@size}</text>
+    <text class="caption" y="-4">{figures.noun_after(@size, "seat")}</text>
   </svg>
 }
 
