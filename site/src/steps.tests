@@ -1,6 +1,9 @@
-// Steps that the page tests share.
+// The sheets, counts and steps that the tests share.
 import json
 import test_tabs { BrowserTab, css, open_tab }
+import ./rules/count { Bloc, Count, Election }
+import ./rules/quorum { Quorum }
+import ./rules/quotient { Method, Seats }
 import ./rules/sheet { Alliance, CandidateEntry, Entry, Sheet }
 import ./rules/tally { Tally, read_sheet }
 
@@ -79,6 +82,15 @@ pub const seats_with_quorum = "Nord 16, Ost 9, Süd 5, West 0"
 pub fn tally_of(sheet: Sheet) -> Tally {
   :counted(counted_sheet) = read_sheet(sheet) else panic("the sheet wasn't counted")
   counted_sheet
+}
+
+pub fn count_of(
+  seats: Seats,
+  take blocs: List<Bloc>,
+  quorum: Quorum = 0,
+  method: Method = :hagenbach_bischoff,
+) -> Count {
+  Count(Election { method, seats, quorum, blocs })
 }
 
 pub fn legend(tab: BrowserTab) -> Text { tab.texts(css(".legend li")).join(", ") }

@@ -1,8 +1,9 @@
-import ./model { QuorumElection, SmallElection, admitted, seat_range }
+import ../steps { count_of }
+import ./model { SmallElection, admitted, seat_range }
 
 // Each list's seats, with a question mark if a tie-break could add one.
 fn outcome(seats: Seats, take blocs: List<Bloc>, quorum: Quorum = 0) -> Text {
-  count = Count(Election { method: :hagenbach_bischoff, seats, quorum, blocs })
+  count = count_of(seats, blocs, quorum: quorum)
   lists = count.election.positions().map(at => {
     if count.is_tied(at) { "{count.seats(at)}?" } else { "{count.seats(at)}" }
   })
@@ -28,9 +29,11 @@ test "ties in both rounds add up" { expect outcome(3, [[300], [150, 150]]) == "1
 test "a list is awarded what every tie-break gives it, and is tied if one gives it more" (
   small: SmallElection,
 ) {
-  // The page doesn't count until some list has a vote.
-  if not small.has_votes() { return }
-  count = Count(small.election())
+  election = small.election(has_quorum: each(false, true))
+
+  // The page doesn't count until some list has a vote, and reaches any quorum.
+  if admitted(election).is_empty() { return }
+  count = Count(election)
   for at in count.election.positions() {
     seats = Int(count.seats(at))
     most = if count.is_tied(at) { seats + 1 } else { seats }
@@ -60,14 +63,4 @@ test "one vote decides the quorum among the largest figures" {
   most = Bloc(List.filled(4, Votes(999_999_999)))
   expect outcome(5, [most, [999_999_999]], quorum: 200) == "1 1 1 1 1, 0 open"
   expect outcome(5, [most, [999_999_998]], quorum: 200) == "1? 1? 1? 1? 0, 1 open"
-}
-
-test "a quorum gives the seats that leaving out those below it would" (small: QuorumElection) {
-  if admitted(small.election()).is_empty() { return }
-  count = Count(small.election())
-  for at in count.election.positions() {
-    seats = Int(count.seats(at))
-    most = if count.is_tied(at) { seats + 1 } else { seats }
-    expect seat_range(count.election, at) == (seats, most)
-  }
 }

@@ -10,11 +10,6 @@ type SmallBloc = List<FewVotes> where 1 <= it.size <= 3
 type SmallBlocs = List<SmallBloc> where 1 <= it.size <= 3
 type FewSeats = Int where 1 <= it <= 6
 
-pub data SmallElection { method: Method, seats: FewSeats, blocs: SmallBlocs }
-
-// A quorum needs more lists before it shuts out several, or all of them.
-type SeveralBlocs = List<SmallBloc> where 2 <= it.size <= 6
-
 // These are shares that a few votes often come to exactly.
 pub table SmallQuorum | tenths: Int | typed: Str {
   fifth               | 200         | "20"
@@ -23,17 +18,25 @@ pub table SmallQuorum | tenths: Int | typed: Str {
   twentieth           | 50          | "5"
 }
 
-pub data QuorumElection {
+// It can be held with or without its quorum. A quorum needs more lists before it shuts out several,
+// or all of them, so `more_blocs` stand only when there is one.
+pub data SmallElection {
   method: Method,
   seats: FewSeats,
+  blocs: SmallBlocs,
   quorum: SmallQuorum,
-  blocs: SeveralBlocs,
+  more_blocs: SmallBlocs,
 }
 
-pub fn QuorumElection.election(self) -> Election {
-  blocs = @blocs.map(bloc => Bloc(bloc.map(votes => Votes(votes))))
-  Election { method: @method, seats: @seats, quorum: @quorum.tenths, blocs }
+pub fn SmallElection.election(self, has_quorum: Bool = false) -> Election {
+  standing = if has_quorum { @blocs + @more_blocs } else { @blocs.list() }
+  blocs = standing.map(bloc => Bloc(bloc.map(votes => Votes(votes))))
+  quorum = if has_quorum { @quorum.tenths } else { 0 }
+  Election { method: @method, seats: @seats, quorum, blocs }
 }
+
+// Whether any list has a vote when it's held without its quorum.
+pub fn SmallElection.has_votes(self) -> Bool { @blocs.any(bloc => bloc.any(votes => votes > 0)) }
 
 // The blocs that have some votes, and at least the quorum's share of all of them.
 pub fn admitted(election: Election) -> List<Int> {
@@ -45,13 +48,6 @@ pub fn admitted(election: Election) -> List<Int> {
 
   found
 }
-
-pub fn SmallElection.election(self) -> Election {
-  blocs = @blocs.map(bloc => Bloc(bloc.map(votes => Votes(votes))))
-  Election { method: @method, seats: @seats, blocs }
-}
-
-pub fn SmallElection.has_votes(self) -> Bool { @blocs.any(bloc => bloc.any(votes => votes > 0)) }
 
 // The fewest and the most seats that a list can end up with. Those that miss the quorum are left
 // out, as the counters used to do by hand.

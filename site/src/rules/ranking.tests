@@ -1,3 +1,4 @@
+import ../steps { count_of }
 import ./model { SmallElection }
 
 test "the winners come first, then those that tie, and then the rest" (small: SmallElection) {
@@ -43,8 +44,7 @@ fn check_ranking(count: Count, round: Round) {
 }
 
 test "a runner-up isn't ranked above quotients that are higher, but past the last divisor" {
-  count =
-    Count(count.Election { method: :hagenbach_bischoff, seats: 200, blocs: [[100_000], [100]] })
+  count = count_of(200, [[100_000], [100]])
 
   // The second list's 100 ÷ 1 would be the thousandth.
   expect ranked(count, :among)[199..].map(line => (line.rank, line.contender))
@@ -55,7 +55,7 @@ test "a rank counts every higher quotient, up to the largest council and however
   method = each(quotient.Method.all)
   seats = each(1, 50, 197, 198, 199, 200)
   votes = [100_000, each(0, 100, 260, 499, 500, 1000, 100_000), 90]
-  count = Count(count.Election { method, seats, blocs: votes.map(own => count.Bloc([own])) })
+  count = count_of(seats, votes.map(own => count.Bloc([own])), method: method)
   for line in ranked(count, :among) {
     var higher = 0
     for held in 0..2 * max_seats {

@@ -1,7 +1,7 @@
-import ./count { Election }
+import ../steps { count_of }
 
 test "an open seat belongs to the round whose tie-break it awaits" {
-  count = Count(Election { method: :hagenbach_bischoff, seats: 3, blocs: [[300], [150, 150]] })
+  count = count_of(3, [[300], [150, 150]])
   expect seats(count) == [:held(Position { bloc: 0, member: 0 }), :open(:within(1)), :open(:among)]
 }
 
