@@ -1,16 +1,16 @@
-import codec
 import json
 import test_tabs { BrowserTab, css, open_tab, wait }
 import ./steps {
-  elected, five_seats, legend, move_to_chromium, open_count, open_sheet, seats_with_quorum,
+  elected, five_seats, legend, link_to, move_to_chromium, open_count, open_sheet, seats_with_quorum,
   seats_without_quorum, thirty_seats,
 }
 import ./examples { Example }
 
 with test_tabs
 
-// A browser that's killed loses its latest saves in every area but `:unsent`. This loses them all.
-fn crash(tab: BrowserTab) {
+// Shows which area the sheet is read from. A crash can undo the latest saves in all but `:unsent`,
+// which the browser gets back. Only the scripts in test/ try a crash and that recovery.
+fn reload_with_only_unsent(tab: BrowserTab) {
   for area in [test_tabs.TabStorageArea.local, :device, :session, :tab] {
     for key in tab.stored_keys(area) { tab.store(area, key, none, is_heard: false) }
   }
@@ -18,21 +18,21 @@ fn crash(tab: BrowserTab) {
   tab.reload()
 }
 
-test "a correction outlasts a crash of the browser" {
+test "a correction is saved in the area that's safe from a crash" {
   tab = open_tab("/")
   tab.type("Votes for list 5", "1157")
-  crash(tab)
+  reload_with_only_unsent(tab)
   expect tab.value("Votes for list 5") == "1157"
 }
 
-test "candidates and additional votes outlast a crash" {
+test "candidates and additional votes are saved in that area" {
   tab = open_sheet(five_seats())
   tab.click("Candidates of list 1")
   tab.type("Name of candidate 4 of list 1", "Dupont")
   tab.type("Votes for candidate 4 of list 1", "544")
   tab.type("Additional votes for list 1", "306")
   shown = elected(tab)
-  crash(tab)
+  reload_with_only_unsent(tab)
   expect elected(tab) == shown
     and shown.has("2’694 for candidates + 306 additional = 3’000 party votes")
   expect tab.is_visible("Close: Caduff leads Dupont by 6 votes for Nord’s last seat.")
@@ -88,7 +88,7 @@ fn make(tab: BrowserTab, change: Edit) {
     :new_count => for button in ["New count", "Replace"] { tab.click(button) }
     :example => for button in ["Examples", "A tie in a village", "Replace"] { tab.click(button) }
     :link => {
-      tab.visit("/#count={codec.base64_url(json.encode(Example.village_tie.sheet()))}")
+      tab.visit(link_to(json.encode(Example.village_tie.sheet())))
       tab.click("Replace")
     }
   }
@@ -106,14 +106,14 @@ fn form(tab: BrowserTab) -> List<Text> {
   labels.map(label => tab.value(label))
 }
 
-test "every kind of change outlasts a crash" {
+test "every kind of change is saved in that area" {
   set_time_limit(120s)
   change = each(Edit.all)
   tab = open_count(2, [("Ost", 600, none), ("West", 190, none)])
   tab.type("Votes for list 1", "4000")
   make(tab, change)
   entered = form(tab)
-  crash(tab)
+  reload_with_only_unsent(tab)
   expect form(tab) == entered
 }
 
@@ -157,7 +157,7 @@ test "the keys leave the sheet alone while any dialog is open" {
     "paste" => tab.click("Paste candidates into list 2")
     "recount" => tab.click("Try +1’811 for West")
     "question" => tab.click("New count")
-    else => tab.visit("/#count={codec.base64_url(village)}")
+    else => tab.visit(link_to(village))
   }
 
   for has_left_controls in [false, true] {
@@ -288,7 +288,7 @@ test "a link doesn't take the place of a damaged count unannounced" {
   announcement = "Your saved count couldn’t be read. These figures are from the link."
   is_damaged = each(true, false)
   open_saved(if is_damaged { cut_short(city) } else { city }).close()
-  tab = open_tab("/#count={codec.base64_url(village)}")
+  tab = open_tab(link_to(village))
   wait(10m)
   expect tab.value("Name of list 1") == "Forum" and not tab.is_visible(lost_notice)
   expect tab.is_visible(announcement) == is_damaged

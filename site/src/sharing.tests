@@ -1,17 +1,13 @@
 import test_tabs { css, open_tab }
 import ./steps {
-  elected, example_seats, five_seats, legend, list_without, open_count, open_sheet,
-  seats_with_quorum, seats_without_quorum, thirty_seats,
+  copied_link, elected, example_seats, five_seats, legend, link_to, list_without, open_count,
+  open_sheet, seats_with_quorum, seats_without_quorum, thirty_seats,
 }
 
 with test_tabs
 
 fn link_to_a_count() -> Text {
-  tab = open_count(3, [("Ost", 600, none), ("Nord", 190, 0), ("Süd & Co", 110, 0)])
-  tab.click("Copy link")
-  link = tab.copied() else panic("nothing was copied")
-  expect link.starts_with("http")
-  "/#{link.cut('#').1 else ""}"
+  copied_link(open_count(3, [("Ost", 600, none), ("Nord", 190, 0), ("Süd & Co", 110, 0)]))
 }
 
 test "a link opens the same count in another browser, and only once" {
@@ -26,9 +22,7 @@ test "a link carries the title and the method too" {
   tab = open_count(3, [("Ost", 600, none), ("Nord", 190, none)])
   tab.type("Election", "Our commune")
   tab.type("Method", "Sainte-Laguë")
-  tab.click("Copy link")
-  link = tab.copied() else panic("nothing was copied")
-  other = open_tab("/#{link.cut('#').1 else ""}", browser: "phone")
+  other = open_tab(copied_link(tab), browser: "phone")
   expect other.value("Election") == "Our commune" and legend(other) == "Ost 2, Nord 1"
   expect other.texts(css(".totals")) == ["3 seats · 790 votes · Sainte-Laguë"]
 }
@@ -53,7 +47,7 @@ test "Escape declines a link, and a reload doesn't ask again" {
   }
 
   tab = open_sheet(thirty_seats(""))
-  tab.visit("/#count={codec.base64_url(json.encode(theirs))}")
+  tab.visit(link_to(json.encode(theirs)))
   expect tab.is_visible(question)
   tab.press("escape")
   expect not tab.is_visible(question) and legend(tab) == seats_without_quorum
@@ -71,9 +65,7 @@ test "a link carries the candidates, and the typed votes that they stand in for"
   var sheet = five_seats()
   sheet.entries[1].votes = "1999"
   tab = open_sheet(sheet)
-  tab.click("Copy link")
-  link = tab.copied() else panic("nothing was copied")
-  other = open_tab("/#{link.cut('#').1 else ""}", browser: "phone")
+  other = open_tab(copied_link(tab), browser: "phone")
   expect elected(other) == elected(tab) and elected(other).has("Dubois")
   other.click("Candidates of list 2")
   expect other.value("Additional votes for list 2") == "150"
@@ -86,7 +78,7 @@ const before_candidates = `{"title":"Old","seats":"3","method":"sainte_lague","e
 test "a link or a save from before there were candidates opens with its figures" {
   tab = open_tab("/")
   if each(true, false) {
-    tab.visit("/#count={codec.base64_url(before_candidates)}")
+    tab.visit(link_to(before_candidates))
   } else {
     tab.store(
       each(test_tabs.TabStorageArea.unsent, test_tabs.TabStorageArea.local),
@@ -102,9 +94,7 @@ test "a link or a save from before there were candidates opens with its figures"
 
 test "a link carries the quorum" {
   tab = open_sheet(thirty_seats("5"))
-  tab.click("Copy link")
-  link = tab.copied() else panic("nothing was copied")
-  other = open_tab("/#{link.cut('#').1 else ""}", browser: "phone")
+  other = open_tab(copied_link(tab), browser: "phone")
   expect other.value("Quorum in %") == "5" and legend(other) == seats_with_quorum
 }
 
@@ -113,7 +103,7 @@ const before_quorum = `{"title":"","seats":"30","method":"hagenbach_bischoff","e
 test "a link or a save from before there was a quorum opens with none" {
   tab = open_sheet(thirty_seats("5"))
   if each(true, false) {
-    tab.visit("/#count={codec.base64_url(before_quorum)}")
+    tab.visit(link_to(before_quorum))
     tab.click("Replace")
   } else {
     tab.store(:unsent, "sheet", before_quorum)

@@ -1,4 +1,5 @@
 // The sheets, counts and steps that the tests share.
+import codec
 import json
 import test_tabs { BrowserTab, css, open_tab }
 import ./rules/count { Bloc, Count, Election }
@@ -9,12 +10,7 @@ import ./rules/tally { Tally, read_sheet }
 
 // Opens the page on a saved sheet. Each list is a name, its votes and its alliance.
 pub fn open_count(seats: Int, lists: [(Text, Int, Alliance?)]) -> BrowserTab {
-  entries = lists.map(((name, votes, alliance)) => Entry {
-    name,
-    votes: "{votes}",
-    alliance,
-    color: 0x2668c5,
-  })
+  entries = lists.map(((name, votes, alliance)) => Entry { ..list_without(name, votes), alliance })
 
   open_sheet(Sheet { seats: "{seats}", entries })
 }
@@ -24,6 +20,24 @@ pub fn open_sheet(sheet: Sheet) -> BrowserTab {
   tab.store(:unsent, "sheet", json.encode(sheet))
   tab.reload()
   tab
+}
+
+// The address of a link that carries this JSON.
+pub fn link_to(encoded: Str) -> Text { "/#count={codec.base64_url(encoded)}" }
+
+// Presses Copy link, and returns an address for another tab.
+pub fn copied_link(tab: BrowserTab) -> Text {
+  tab.click("Copy link")
+  link = tab.copied() else panic("nothing was copied")
+  expect link.starts_with("http")
+  "/#{link.cut('#').1 else ""}"
+}
+
+pub fn paste_into(tab: BrowserTab, list: Int, text: Str) {
+  tab.click("Candidates of list {list}")
+  tab.click("Paste candidates into list {list}")
+  tab.paste("Candidates, one to a line", text)
+  tab.click("Add them")
 }
 
 pub fn list_with(name: Str, candidates: [(Text, Int)], additional: Int) -> Entry {

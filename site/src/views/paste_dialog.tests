@@ -1,14 +1,7 @@
-import test_tabs { BrowserTab, css, open_tab }
-import ../steps { five_seats, open_sheet, thirty_seats }
+import test_tabs { css, open_tab }
+import ../steps { five_seats, open_sheet, paste_into, thirty_seats }
 
 with test_tabs
-
-fn paste_into(tab: BrowserTab, list: Int, text: Str) {
-  tab.click("Candidates of list {list}")
-  tab.click("Paste candidates into list {list}")
-  tab.paste("Candidates, one to a line", text)
-  tab.click("Add them")
-}
 
 test "pasted candidates are counted, and one Undo or removing them brings back the typed votes" {
   tab = open_sheet(five_seats())

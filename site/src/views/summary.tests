@@ -2,8 +2,8 @@ import json
 import test_tabs { BrowserTab, css, open_tab }
 import ../rules/sheet { CandidateEntry, Entry, Sheet }
 import ../steps {
-  five_seats, four_seats, legend, list_with, open_count, open_sheet, rows, seats_without_quorum,
-  thirty_seats,
+  five_seats, four_seats, legend, list_with, open_count, open_sheet, paste_into, rows,
+  seats_without_quorum, thirty_seats,
 }
 
 with test_tabs
@@ -284,9 +284,7 @@ const clear_typed = "Clear the typed figure"
 // Ost keeps its typed 3’000, and gets two candidates but no additional votes yet.
 fn open_with_candidates_for_ost() -> BrowserTab {
   tab = open_sheet(thirty_seats(""))
-  for button in ["Candidates of list 2", "Paste candidates into list 2"] { tab.click(button) }
-  tab.paste("Candidates, one to a line", "Egger;1200\nFrei;900")
-  tab.click("Add them")
+  paste_into(tab, 2, "Egger;1200\nFrei;900")
   tab
 }
 
