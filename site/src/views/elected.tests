@@ -1,6 +1,6 @@
 import test_tabs { css, open_tab }
 import ../rules/sheet { Sheet }
-import ../steps { five_seats, legend, list_with, open_sheet, rows }
+import ../steps { five_seats, legend, list_with, open_sheet, rows, thirty_seats }
 
 with test_tabs
 
@@ -84,4 +84,18 @@ test "a list has \"1 seat\" only if it's sure of just that one" {
   expect tab.texts(css(".slate h3")) == ["Nord · 1 seat", "Ost · 1 seat"]
   tab.type("Seats to fill", "3")
   expect tab.texts(css(".slate h3")) == ["Nord · 1 or 2 seats", "Ost · 1 or 2 seats"]
+}
+
+test "the candidates of a list below the quorum are substitutes" {
+  var sheet = thirty_seats("5")
+  sheet.entries[3] = list_with("West", [("Huber", 250), ("Imhof", 100)], 50)
+  tab = open_sheet(sheet)
+  expect rows(tab, ".slate-4") == ["1 | Huber | 250 | substitute", "2 | Imhof | 100 | substitute"]
+  expect tab.texts(css(".account"))
+    == ["0 elected + 0 awaiting a tie-break + 0 vacant + 30 on lists without candidates = 30 seats"]
+  tab.type("Quorum in %", "")
+  expect rows(tab, ".slate-4") == ["1 | Huber | 250 | elected", "2 | Imhof | 100 | substitute"]
+  tab.click("Candidates of list 4")
+  tab.type("Votes for candidate 2 of list 4", "")
+  expect tab.texts(css(".verdict p")) == ["Enter 0 where there were no votes."]
 }
