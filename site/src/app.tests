@@ -1,4 +1,5 @@
 import test_tabs { BrowserTab, css, open_tab }
+import ./edits { form }
 import ./rules/sheet { Sheet }
 import ./steps {
   example_seats, five_seats, four_seats, legend, list_with, open_count, open_sheet, rows, show_on,
@@ -82,19 +83,27 @@ test "the keyboard keeps its place when a list is removed" {
   expect legend(tab) == "Nord 1, West 2" and tab.is_focused("Remove list 2")
 }
 
-test "the sheet outlasts a reload, and two tabs work on the same one" {
-  (first, second) = (open_tab("/"), open_tab("/"))
-  first.type("Votes for list 1", "5000")
-  second.type("Votes for list 2", "12x")
-  first.reload()
-  expect first.value("Votes for list 1") == "5000" and first.value("Votes for list 2") == "12x"
-}
+test "a double click on anything that takes figures away does what one click does" {
+  set_time_limit(120s)
+  (opener, target): (List<Text>, Text) = each(
+    ([], "Remove list 1"),
+    ([], "Remove list 2"),
+    ([], "Remove list 3"),
+    ([], "New count"),
+    (["New count"], "Replace"),
+    (["Examples"], "A tie in a village"),
+  )
+  var forms = List<List<Text>>()
+  for is_double in [false, true] {
+    tab = open_count(2, [("Ost", 600, none), ("Nord", 190, 0), ("Süd", 110, 0)])
+    for button in opener { tab.click(button) }
+    if is_double { tab.double_click(target) } else { tab.click(target) }
+    if tab.is_visible("Keep mine") { tab.click("Keep mine") }
+    forms.push(form(tab))
+    tab.close()
+  }
 
-test "the page still counts when the browser won't save" {
-  tab = open_tab("/")
-  tab.set_storage_full(true)
-  tab.type("Votes for list 5", "1157")
-  expect legend(tab) == "SP 4, Grüne 1, GLP 1, Mitte 2, Dorfliste 1, FDP 2, SVP 4"
+  expect forms[1] == forms[0]
 }
 
 test "the largest sheet is counted" {

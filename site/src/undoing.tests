@@ -1,57 +1,54 @@
-// Undo and Redo, by key and by button.
 import random
-import test_tabs { BrowserTab, css }
-import ./rules/sheet { Sheet }
+import test_tabs { BrowserTab, css, open_tab }
 import ./steps {
-  elected, five_seats, legend, list_with, list_without, move_to_chromium, open_sheet, rows,
+  example_seats, five_seats, legend, list_with, list_without, open_sheet, seats_with_quorum,
   seats_without_quorum, thirty_seats,
 }
 
 with test_tabs
 
-test "Ctrl+Z brings back a removed list, and leaves the votes that were typed before" {
-  set_time_limit(120s)
-  tab = open_sheet(thirty_seats(""))
-  move_to_chromium(tab)
-  tab.press("ctrl+z")
-  expect legend(tab) == seats_without_quorum and tab.value("Votes for list 2") == "3000"
-  tab.type("Votes for list 2", "3600")
-  tab.click("Remove list 4")
-  tab.press("ctrl+z")
-  expect tab.value("Votes for list 2") == "3600" and tab.value("Votes for list 4") == "400"
-  expect legend(tab) == "Nord 15, Ost 10, Süd 4, West 1"
-  tab.press("ctrl+shift+z")
-  expect legend(tab) == "Nord 15, Ost 11, Süd 4"
-  for _ in 0..2 { tab.press("ctrl+z") }
-  expect legend(tab) == seats_without_quorum and tab.value("Votes for list 2") == "3000"
+test "undo takes back a removal, or a run of typing" {
+  tab = open_tab("/")
+  for typed in ["5", "50", "500"] { tab.type("Votes for list 2", typed) }
+  tab.click("Remove list 1")
+  tab.click("Undo")
+  expect tab.value("Votes for list 2") == "500"
+  tab.click("Undo")
+  expect legend(tab) == example_seats and tab.is_disabled("Undo")
+  tab.click("Redo")
+  expect tab.value("Votes for list 2") == "500"
+  tab.type("Votes for list 2", "501")
+  expect tab.is_disabled("Redo")
 }
 
-test "Ctrl+Z brings back a removed candidate, and in the paste box works on just its text" {
-  set_time_limit(120s)
+test "typing in each of a list's fields is a step of its own to undo" {
   tab = open_sheet(five_seats())
-  move_to_chromium(tab)
-  for list in 1..=3 { tab.click("Candidates of list {list}") }
-  tab.type("Votes for candidate 2 of list 1", "710")
-  tab.click("Remove candidate 3 of list 2")
-  tab.press("ctrl+z")
-  expect rows(tab, ".slate-1") == [
-    "1 | Amstutz | 900 | elected",
-    "2 | Berger | 710 | elected",
-    "3 | Caduff | 550 | elected",
-    "4 | Dubois | 547 | substitute",
-  ]
-  expect tab.value("Name of candidate 3 of list 2") == "Graf"
+  tab.click("Candidates of list 1")
+  for typed in ["8", "80", "800"] { tab.type("Votes for candidate 1 of list 1", typed) }
+  tab.type("Votes for candidate 2 of list 1", "690")
+  tab.type("Additional votes for list 1", "302")
+  for sum in ["2’889", "2’890", "2’900"] {
+    expect tab.value("Votes for list 1") == sum
+    tab.click("Undo")
+  }
 
-  shown = elected(tab)
-  box = "Candidates, one to a line"
-  tab.click("Paste candidates into list 3")
-  tab.type(box, "Huber")
-  for _ in 0..10 { tab.press("ctrl+z") }
-  expect tab.value(box) == ""
-  for _ in 0..10 { tab.press("ctrl+shift+z") }
-  expect tab.value(box) == "Huber"
-  tab.click("Cancel")
-  expect elected(tab) == shown and tab.value("Votes for candidate 2 of list 1") == "710"
+  expect tab.value("Votes for list 1") == "3’000" and tab.is_disabled("Undo")
+}
+
+test "entering a quorum is one step to undo" {
+  tab = open_sheet(thirty_seats(""))
+  for typed in ["1", "", "5"] { tab.type("Quorum in %", typed) }
+  tab.click("Undo")
+  expect tab.value("Quorum in %") == "" and legend(tab) == seats_without_quorum
+  tab.click("Redo")
+  expect tab.value("Quorum in %") == "5" and legend(tab) == seats_with_quorum
+}
+
+test "undo can't erase another tab's work" {
+  (first, second) = (open_tab("/"), open_tab("/"))
+  first.type("Votes for list 1", "1")
+  second.type("Votes for list 2", "2")
+  expect first.is_disabled("Undo") and first.value("Votes for list 2") == "2"
 }
 
 test "coming back to a field starts a new step" {

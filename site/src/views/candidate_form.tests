@@ -72,20 +72,6 @@ test "a double click on a candidate's cross removes just that one" {
   expect party_votes(tab)[0] == "2’300" and tab.value("Name of candidate 2 of list 1") == "Caduff"
 }
 
-test "typing in each of a list's fields is a step of its own to undo" {
-  tab = open_sheet(five_seats())
-  tab.click("Candidates of list 1")
-  for typed in ["8", "80", "800"] { tab.type("Votes for candidate 1 of list 1", typed) }
-  tab.type("Votes for candidate 2 of list 1", "690")
-  tab.type("Additional votes for list 1", "302")
-  for sum in ["2’889", "2’890", "2’900"] {
-    expect party_votes(tab)[0] == sum
-    tab.click("Undo")
-  }
-
-  expect party_votes(tab)[0] == "3’000" and tab.is_disabled("Undo")
-}
-
 test "the additional votes are kept without candidates, and count again with the next one" {
   tab = open_sheet(thirty_seats(""))
   for button in ["Candidates of list 2", "Add a candidate to list 2"] { tab.click(button) }

@@ -1,12 +1,36 @@
 import json
-import test_tabs { BrowserTab, css, open_tab, wait }
+import test_tabs { BrowserTab, open_tab, wait }
+import ./edits { Edit, form, make }
 import ./steps {
-  elected, five_seats, legend, link_to, move_to_chromium, open_count, open_sheet, seats_with_quorum,
-  seats_without_quorum, thirty_seats,
+  elected, five_seats, legend, link_to, open_count, open_sheet, seats_with_quorum, thirty_seats,
 }
-import ./examples { Example }
 
 with test_tabs
+
+test "the sheet outlasts a reload, and two tabs work on the same one" {
+  (first, second) = (open_tab("/"), open_tab("/"))
+  first.type("Votes for list 1", "5000")
+  second.type("Votes for list 2", "12x")
+  first.reload()
+  expect first.value("Votes for list 1") == "5000" and first.value("Votes for list 2") == "12x"
+}
+
+test "the page still counts when the browser won't save" {
+  tab = open_tab("/")
+  tab.set_storage_full(true)
+  tab.type("Votes for list 5", "1157")
+  expect legend(tab) == "SP 4, Grüne 1, GLP 1, Mitte 2, Dorfliste 1, FDP 2, SVP 4"
+}
+
+test "a quorum outlasts a reload, but not a new count" {
+  tab = open_sheet(thirty_seats(""))
+  tab.type("Quorum in %", "5")
+  for button in ["Undo", "Redo"] { tab.click(button) }
+  tab.reload()
+  expect tab.value("Quorum in %") == "5" and legend(tab) == seats_with_quorum
+  for button in ["New count", "Replace"] { tab.click(button) }
+  expect tab.value("Quorum in %") == ""
+}
 
 // Shows which area the sheet is read from. A crash can undo the latest saves in all but `:unsent`,
 // which the browser gets back. Only the scripts in test/ try a crash and that recovery.
@@ -38,74 +62,6 @@ test "candidates and additional votes are saved in that area" {
   expect tab.is_visible("Close: Caduff leads Dupont by 6 votes for Nord’s last seat.")
 }
 
-test "a quorum outlasts a reload, and entering it is one step to undo" {
-  tab = open_sheet(thirty_seats(""))
-  for typed in ["1", "", "5"] { tab.type("Quorum in %", typed) }
-  tab.click("Undo")
-  expect tab.value("Quorum in %") == "" and legend(tab) == seats_without_quorum
-  tab.click("Redo")
-  tab.reload()
-  expect tab.value("Quorum in %") == "5" and legend(tab) == seats_with_quorum
-  for button in ["New count", "Replace"] { tab.click(button) }
-  expect tab.value("Quorum in %") == ""
-}
-
-// Each way in which the sheet can be changed.
-type Edit =
-  | title
-  | seats
-  | method
-  | quorum
-  | name
-  | votes
-  | alliance
-  | color
-  | add
-  | remove
-  | undo
-  | redo
-  | new_count
-  | example
-  | link
-
-fn make(tab: BrowserTab, change: Edit) {
-  match change {
-    :title => tab.type("Election", "Our commune")
-    :seats => tab.type("Seats to fill", "9")
-    :method => tab.type("Method", "Sainte-Laguë")
-    :quorum => tab.type("Quorum in %", "7,5")
-    :name => tab.type("Name of list 2", "Nord")
-    :votes => tab.type("Votes for list 2", "18x")
-    :alliance => tab.type("Alliance of list 2", "A")
-    :color => {
-      tab.type("Color of list 1", "#0fee99")
-      tab.focus("Election")
-    }
-    :add => tab.click("Add a list")
-    :remove => tab.click("Remove list 2")
-    :undo => tab.click("Undo")
-    :redo => for button in ["Undo", "Redo"] { tab.click(button) }
-    :new_count => for button in ["New count", "Replace"] { tab.click(button) }
-    :example => for button in ["Examples", "A tie in a village", "Replace"] { tab.click(button) }
-    :link => {
-      tab.visit(link_to(json.encode(Example.village_tie.sheet())))
-      tab.click("Replace")
-    }
-  }
-}
-
-// All that the form holds, whether or not it can be counted.
-fn form(tab: BrowserTab) -> List<Text> {
-  var labels: List<Text> = ["Election", "Seats to fill", "Quorum in %", "Method"]
-  for number in 1..=tab.count(css(".entry .votes")) {
-    for field in ["Color of", "Name of", "Votes for", "Alliance of"] {
-      labels.push("{field} list {number}")
-    }
-  }
-
-  labels.map(label => tab.value(label))
-}
-
 test "every kind of change is saved in that area" {
   set_time_limit(120s)
   change = each(Edit.all)
@@ -115,58 +71,6 @@ test "every kind of change is saved in that area" {
   entered = form(tab)
   reload_with_only_unsent(tab)
   expect form(tab) == entered
-}
-
-const undo_and_redo_keys: List<(Text, Text)> = [
-  ("ctrl+z", "ctrl+shift+z"),
-  ("meta+z", "meta+shift+z"),
-  ("ctrl+z", "ctrl+y"),
-]
-
-test "the keys undo and redo just the last change of any kind, wherever the focus is" {
-  set_time_limit(120s)
-  change = each(Edit.all.filter(it => it is not (:undo | :redo)))
-  tab = open_count(2, [("Ost", 600, none), ("West", 190, none)])
-  move_to_chromium(tab)
-  tab.type("Votes for list 1", "4000")
-  before = form(tab)
-  make(tab, change)
-  after = form(tab)
-
-  // At first, the focus is wherever the change has left it.
-  for i, place in [none, some("Votes for list 1"), some("Method"), some("Copy link")] {
-    (undo_key, redo_key) = undo_and_redo_keys[i % undo_and_redo_keys.size]
-    if place is some(target) { tab.focus(target) }
-    tab.press(undo_key)
-    expect form(tab) == before
-    tab.press(redo_key)
-    expect form(tab) == after
-  }
-}
-
-test "the keys leave the sheet alone while any dialog is open" {
-  set_time_limit(120s)
-  tab = open_count(2, [("Ost", 600, none), ("West", 190, none)])
-  move_to_chromium(tab)
-  for button in ["Candidates of list 2", "Add a list"] { tab.click(button) }
-  tab.type("Votes for list 1", "4000")
-  tab.type("Votes for list 3", "25")
-  tab.click("Undo")
-  entered = tab.stored(:unsent, "sheet")
-  match each("paste", "recount", "question", "link") {
-    "paste" => tab.click("Paste candidates into list 2")
-    "recount" => tab.click("Try +1’811 for West")
-    "question" => tab.click("New count")
-    else => tab.visit(link_to(village))
-  }
-
-  for has_left_controls in [false, true] {
-    if has_left_controls { tab.click(css("dialog h2")) }
-    for key in ["ctrl+z", "meta+z", "ctrl+shift+z", "ctrl+y"] {
-      tab.press(key)
-      expect tab.count(css("dialog")) == 1 and tab.stored(:unsent, "sheet") == entered
-    }
-  }
 }
 
 test "a sheet that an earlier version saved is opened, and can be changed" {
@@ -190,10 +94,10 @@ fn is_blank(tab: BrowserTab) -> Bool {
 fn cut_short(text: Str) -> Text { text.first_bytes(text.size / 2) }
 
 // Opens the page on the texts that this version and an earlier one have saved.
-fn open_saved(latest: Str?, earlier: Str? = none) -> BrowserTab {
+fn open_saved(newest: Str?, earlier: Str? = none) -> BrowserTab {
   tab = open_tab("/")
   tab.store(:local, "sheet", earlier, is_heard: false)
-  tab.store(:unsent, "sheet", latest, is_heard: false)
+  tab.store(:unsent, "sheet", newest, is_heard: false)
   tab.reload()
   tab
 }
@@ -225,8 +129,8 @@ test "only the newest saved count is opened, and if it's damaged the page says s
   set_time_limit(120s)
   text = each(damaged)
   saves: List<(Text?, Text?)> = [(text, none), (text, village), (none, text)]
-  (latest, earlier) = each(saves)
-  tab = open_saved(latest, earlier: earlier)
+  (newest, earlier) = each(saves)
+  tab = open_saved(newest, earlier: earlier)
   expect is_blank(tab) and tab.is_visible(lost_notice)
 }
 
@@ -237,8 +141,8 @@ test "there's no notice on a first visit, or if the newest saved count can be re
     (city, village, "Beispielstadt"),
     (city, cut_short(village), "Beispielstadt"),
   ]
-  (latest, earlier, title) = each(saves)
-  tab = open_saved(latest, earlier: earlier)
+  (newest, earlier, title) = each(saves)
+  tab = open_saved(newest, earlier: earlier)
   expect tab.value("Election").starts_with(title) and not tab.is_visible(lost_notice)
 }
 
@@ -292,27 +196,4 @@ test "a link doesn't take the place of a damaged count unannounced" {
   wait(10m)
   expect tab.value("Name of list 1") == "Forum" and not tab.is_visible(lost_notice)
   expect tab.is_visible(announcement) == is_damaged
-}
-
-test "a double click on anything that takes figures away does what one click does" {
-  set_time_limit(120s)
-  (opener, target): (List<Text>, Text) = each(
-    ([], "Remove list 1"),
-    ([], "Remove list 2"),
-    ([], "Remove list 3"),
-    ([], "New count"),
-    (["New count"], "Replace"),
-    (["Examples"], "A tie in a village"),
-  )
-  var forms = List<List<Text>>()
-  for is_double in [false, true] {
-    tab = open_count(2, [("Ost", 600, none), ("Nord", 190, 0), ("Süd", 110, 0)])
-    for button in opener { tab.click(button) }
-    if is_double { tab.double_click(target) } else { tab.click(target) }
-    if tab.is_visible("Keep mine") { tab.click("Keep mine") }
-    forms.push(form(tab))
-    tab.close()
-  }
-
-  expect forms[1] == forms[0]
 }
