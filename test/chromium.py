@@ -1,5 +1,5 @@
 # Drives the built page in a real Chromium, for the scripts in this folder.
-import base64, contextlib, functools, http.server, json, os, shutil, signal, subprocess, sys, threading, time
+import contextlib, functools, http.server, json, os, shutil, signal, subprocess, sys, tempfile, threading, time
 
 CHROMIUM = os.environ.get("CHROME_PATH") or shutil.which("chromium") or sys.exit("no Chromium")
 
@@ -20,9 +20,16 @@ def serve_site():
     return f"http://127.0.0.1:{server.server_port}/"
 
 
-def link_to(seats, entries, **settings):
-    sheet = json.dumps({"title": "Our commune", "seats": str(seats), "entries": entries, **settings})
-    return "#count=" + base64.urlsafe_b64encode(sheet.encode()).decode().rstrip("=")
+def scratch_folder():
+    """A folder that lasts for a `with`. A killed Chromium may still be writing as it's removed."""
+    return tempfile.TemporaryDirectory(ignore_cleanup_errors=True)
+
+
+@contextlib.contextmanager
+def new_browser(address):
+    """A browser that has never been used."""
+    with scratch_folder() as profile, Browser(profile, address) as browser:
+        yield browser
 
 
 class Browser:
@@ -37,7 +44,7 @@ class Browser:
         self.session, self.sent, self.unread = {}, 0, b""
         tab = self.send("Target.createTarget", url=address)
         self.session = self.send("Target.attachToTarget", flatten=True, **tab)
-        self.expect("the page opens", lambda: self.run("!!document.querySelector('#seats')"), True)
+        self.wait_for_page()
 
     def __enter__(self):
         return self
@@ -46,6 +53,13 @@ class Browser:
         with contextlib.suppress(ProcessLookupError):
             os.killpg(self.process.pid, signal.SIGKILL)
         self.process.wait()
+
+    def wait_for_page(self):
+        self.expect("the page opens", lambda: self.run("!!document.querySelector('#seats')"), True)
+
+    def visit(self, address):
+        self.send("Page.navigate", url=address)
+        self.wait_for_page()
 
     def quit(self):
         self.session = {}

@@ -1,10 +1,10 @@
 #!/usr/bin/env python3
 # Drops text into two fields while another window has the focus, as when cells are dragged from a
 # spreadsheet. The page isn't told then that a field was left, which doesn't happen in a page test.
-import sys, tempfile
+import sys
 
 sys.dont_write_bytecode = True
-from chromium import Browser, serve_site
+from chromium import new_browser, serve_site
 
 FIELDS = ["Votes for list 1", "Votes for list 2"]
 
@@ -18,7 +18,7 @@ def drop(browser, label, text):
     browser.expect(f"the drop into {label}", lambda: browser.value(label), text)
 
 
-with tempfile.TemporaryDirectory(ignore_cleanup_errors=True) as profile, Browser(profile, serve_site()) as browser:
+with new_browser(serve_site()) as browser:
     browser.click("New count")
     browser.expect("a new count", lambda: browser.value(FIELDS[0]), "")
     browser.send("Target.activateTarget", **browser.send("Target.createTarget", url="about:blank"))

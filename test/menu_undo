@@ -1,15 +1,12 @@
 #!/usr/bin/env python3
 # Gives Undo and Redo as the browser's own menus do, with no key. A page test can't do this.
-import sys, tempfile
+import sys
 
 sys.dont_write_bytecode = True
-from chromium import Browser, link_to, serve_site
+from chromium import new_browser, serve_site
+from counts import link_to, usual_lists
 
-count = link_to(30, [{"name": name, "votes": str(votes), "color": 0}
-                     for name, votes in [("Nord", 5000), ("Ost", 3000), ("Süd", 1600), ("West", 400)]])
-
-with tempfile.TemporaryDirectory(ignore_cleanup_errors=True) as profile, \
-        Browser(profile, serve_site() + count) as browser:
+with new_browser(link_to(serve_site(), 30, usual_lists())) as browser:
     def undo():
         browser.send("Input.dispatchKeyEvent", type="rawKeyDown", commands=["undo"])
 

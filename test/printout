@@ -1,16 +1,17 @@
 #!/usr/bin/env python3
 # Prints the built page with Chromium, and reads the PDF back. A page test can't do this, since it
 # isn't split into sheets of paper.
-import json, re, subprocess, sys, tempfile, zlib
+import json, re, subprocess, sys, zlib
 
 sys.dont_write_bytecode = True
-from chromium import CHROMIUM, SANDBOX_FLAGS, link_to, serve_site
+from chromium import CHROMIUM, SANDBOX_FLAGS, scratch_folder, serve_site
+from counts import link_to, list_with, list_without, usual_lists
 
 TO_SIGN = "Place and date Entered by Checked by"
 
 
 def print_to_pdf(address):
-    with tempfile.TemporaryDirectory(ignore_cleanup_errors=True) as folder:
+    with scratch_folder() as folder:
         # The largest sheet's link is too long for a command line.
         with open(f"{folder}/open.html", "w") as file:
             file.write(f"<script>location.replace({json.dumps(address)})</script>")
@@ -61,16 +62,11 @@ def read_lines(pdf):
     return [" ".join(lines[line].split()) for line in sorted(lines)]
 
 
-def link(seats, alliances):
-    """A count with two lists in each alliance, and two that stand alone."""
+def allied_in_pairs(alliances):
+    """Two lists that stand alone, and two in each alliance."""
     letters = [None, None] + [at // 2 for at in range(2 * alliances)]
-    return link_to(seats, [{"name": f"Liste {at + 1}", "votes": str(9000 - 731 * at), "alliance": letter, "color": 0}
-                           for at, letter in enumerate(letters)])
-
-
-def with_candidates(name, candidates, additional):
-    return {"name": name, "color": 0, "additional_votes": str(additional),
-            "candidates": [{"name": person, "votes": str(votes)} for person, votes in candidates]}
+    return [{**list_without(f"Liste {at + 1}", 9000 - 731 * at), "alliance": letter}
+            for at, letter in enumerate(letters)]
 
 
 def check(name, address, seats, rounds, expected=()):
@@ -97,12 +93,13 @@ check("the example", site, seats=15, rounds=3)
 # These move the page breaks through the tables, from a short record to the longest council's.
 for seats in [5, 12, 30, 70, 200]:
     for alliances in [0, 1, 4]:
-        check(f"{seats} seats, {alliances} alliances", site + link(seats, alliances), seats, 1 + alliances)
+        check(f"{seats} seats, {alliances} alliances", link_to(site, seats, allied_in_pairs(alliances)),
+              seats, 1 + alliances)
 
-check("candidates", site + link_to(5, [
-    with_candidates("Nord", [("Amstutz", 900), ("Berger", 700), ("Caduff", 550), ("Dubois", 547)], 303),
-    with_candidates("Ost", [("Egger", 800), ("Frei", 600), ("Graf", 450)], 150),
-    {"name": "West", "votes": "700", "color": 0},
+check("candidates", link_to(site, 5, [
+    list_with("Nord", [("Amstutz", 900), ("Berger", 700), ("Caduff", 550), ("Dubois", 547)], 303),
+    list_with("Ost", [("Egger", 800), ("Frei", 600), ("Graf", 450)], 150),
+    list_without("West", 700),
 ]), seats=5, rounds=1, expected=[
     "Clear: it takes an error of 300 votes to change the lists’ seats.",
     "Close: Caduff leads Dubois by 3 votes for Nord’s last seat.",
@@ -113,28 +110,23 @@ check("candidates", site + link_to(5, [
     "1 Egger 800 elected", "2 Frei 600 elected", "3 Graf 450 substitute",
 ])
 
-check("a quorum", site + link_to(30, [
-    {"name": name, "votes": str(votes), "color": 0}
-    for name, votes in [("Nord", 5000), ("Ost", 3000), ("Süd", 1600), ("West", 400)]
-], quorum="5"), seats=30, rounds=1, expected=[
+check("a quorum", link_to(site, 30, usual_lists(), quorum="5"), seats=30, rounds=1, expected=[
     "The quorum of 5% is 500 votes. West missed it.",
     "West", "below the quorum", "400 4.0% 0 has none +106",
     "Seats awarded 16 9 5",
 ])
 
-check("typed votes that differ from the sum", site + link_to(30, [
-    {"name": "Nord", "votes": "5000", "color": 0},
-    {**with_candidates("Ost", [("Egger", 1200), ("Frei", 900)], 90), "votes": "3000"},
-    {"name": "Süd", "votes": "1600", "color": 0},
-    {"name": "West", "votes": "400", "color": 0},
-]), seats=30, rounds=1, expected=[
+# Ost keeps its typed votes, and gets candidates.
+entries = usual_lists()
+entries[1].update(list_with("Ost", [("Egger", 1200), ("Frei", 900)], 90))
+check("typed votes that differ from the sum", link_to(site, 30, entries), seats=30, rounds=1, expected=[
     "Ost adds up to 2’190 party votes, but 3’000 were typed.",
     "Seats awarded 17 7 5 1",
 ])
 
 # The most lists, seats and votes. Five lists are just at the quorum, and have 40 seats each.
-check("the largest quorum", site + link_to(200, [
-    {"name": f"Liste {at}", "votes": "999999999" if at < 5 else "0", "color": 0} for at in range(30)
+check("the largest quorum", link_to(site, 200, [
+    list_without(f"Liste {at}", 999_999_999 if at < 5 else 0) for at in range(30)
 ], quorum="20"), seats=200, rounds=1, expected=[
     "Close: an error of 1 vote could change the result.",
     "Seats awarded 40 40 40 40 40",
@@ -142,8 +134,8 @@ check("the largest quorum", site + link_to(200, [
 
 # No candidate is lost at a page break, up to the largest sheet. Each list wins 4 seats.
 for lists, size in [(10, 40), (30, 200)]:
-    entries = [with_candidates(f"Liste {at}", [(f"P{at}x{row}", 900 - row) for row in range(size)], at)
+    entries = [list_with(f"Liste {at}", [(f"P{at}x{row}", 900 - row) for row in range(size)], at)
                for at in range(lists)]
-    check(f"{lists} lists of {size}", site + link_to(4 * lists, entries), 4 * lists, -(-lists // 7), [
+    check(f"{lists} lists of {size}", link_to(site, 4 * lists, entries), 4 * lists, -(-lists // 7), [
         f"{row + 1} P{at}x{row} {900 - row} {'elected' if row < 4 else 'substitute'}"
         for at in range(lists) for row in range(size)])

@@ -17,6 +17,6 @@ pub fn replaces_sheet() -> Bool {
 
 // Stet has no signal for this, so the page asks for a file that isn't there. That relies on a tab's
 // calls on files being answered in order, and on the recovery being the first of them. Both were
-// only observed, in Chromium, and aren't documented. test/link_after_crash
-// should fail if either changes.
+// only observed, in Chromium, and aren't documented. test/link_after_storage_rollback should fail
+// if either changes.
 fn wait_until_over() { _ = await Storage.get_file("sheet") }

@@ -1,18 +1,15 @@
 #!/usr/bin/env python3
 # Kills Chromium, starts it again and opens a link. What a crash took comes back a moment after the
-# page opens, which doesn't happen in a page test.
-import shutil, sys, tempfile, time
+# page opens, which doesn't happen in a page test. A real crash is slow, and can't be told what to
+# lose, so link_after_storage_rollback tries the other cases.
+import shutil, sys, time
 
 sys.dont_write_bytecode = True
-from chromium import Browser, link_to, serve_site
+from chromium import Browser, scratch_folder, serve_site
+from counts import link_to, lists_with_votes, usual_lists
 
 QUESTION = ["Open the count in this link?"]
 site = serve_site()
-
-
-def link(*votes):
-    return site + link_to(30, [{"name": name, "votes": str(own), "color": 0}
-                               for name, own in zip(["Nord", "Ost", "Süd", "West"], votes)])
 
 
 def expect_seats(browser, what, seats):
@@ -36,15 +33,16 @@ def crash_after_a_new_count(profile):
         browser.click("New count")
         time.sleep(10)
         browser.type("Seats to fill", "30")
-        for row, (name, votes) in enumerate([("Nord", "5000"), ("Ost", "3000"), ("Süd", "1600")], 1):
-            browser.type(f"Name of list {row}", name)
-            browser.type(f"Votes for list {row}", votes)
+        for row, entry in enumerate(usual_lists()[:3], 1):
+            browser.type(f"Name of list {row}", entry["name"])
+            browser.type(f"Votes for list {row}", entry["votes"])
         time.sleep(5)
-    check_both_answers("a colleague's link", profile, link(5000, 3600, 1000), "16 9 5", "16 11 3")
+    theirs = link_to(site, 30, lists_with_votes(5000, 3600, 1000))
+    check_both_answers("a colleague's link", profile, theirs, "16 9 5", "16 11 3")
 
 
 def crash_after_a_correction(profile):
-    address = link(5000, 3000, 1600, 400)
+    address = link_to(site, 30, usual_lists())
     with Browser(profile, address) as browser:
         expect_seats(browser, "the first visit", "15 9 5 1")
         browser.quit()
@@ -56,5 +54,5 @@ def crash_after_a_correction(profile):
 
 
 for check in [crash_after_a_new_count, crash_after_a_correction]:
-    with tempfile.TemporaryDirectory(ignore_cleanup_errors=True) as folder:
+    with scratch_folder() as folder:
         check(f"{folder}/profile")
