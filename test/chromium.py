@@ -32,6 +32,20 @@ def new_browser(address):
         yield browser
 
 
+def print_to_pdf(address):
+    with scratch_folder() as folder:
+        # The largest sheet's link is too long for a command line.
+        with open(f"{folder}/open.html", "w") as file:
+            file.write(f"<script>location.replace({json.dumps(address)})</script>")
+        subprocess.run(
+            [CHROMIUM, "--headless", *SANDBOX_FLAGS, f"--user-data-dir={folder}",
+             "--no-pdf-header-footer", "--virtual-time-budget=5000",
+             f"--print-to-pdf={folder}/count.pdf", f"file://{folder}/open.html"],
+            check=True, capture_output=True, timeout=120)
+        with open(f"{folder}/count.pdf", "rb") as file:
+            return file.read()
+
+
 class Browser:
     """A browser with one tab. Leaving its `with` kills it, as a crash would."""
 

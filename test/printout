@@ -1,65 +1,14 @@
 #!/usr/bin/env python3
 # Prints the built page with Chromium, and reads the PDF back. A page test can't do this, since it
 # isn't split into sheets of paper.
-import json, re, subprocess, sys, zlib
+import sys
 
 sys.dont_write_bytecode = True
-from chromium import CHROMIUM, SANDBOX_FLAGS, scratch_folder, serve_site
+from chromium import print_to_pdf, serve_site
 from counts import link_to, list_with, list_without, usual_lists
+from pdf_text import read_lines
 
 TO_SIGN = "Place and date Entered by Checked by"
-
-
-def print_to_pdf(address):
-    with scratch_folder() as folder:
-        # The largest sheet's link is too long for a command line.
-        with open(f"{folder}/open.html", "w") as file:
-            file.write(f"<script>location.replace({json.dumps(address)})</script>")
-        subprocess.run(
-            [CHROMIUM, "--headless", *SANDBOX_FLAGS, f"--user-data-dir={folder}",
-             "--no-pdf-header-footer", "--virtual-time-budget=5000",
-             f"--print-to-pdf={folder}/count.pdf", f"file://{folder}/open.html"],
-            check=True, capture_output=True, timeout=120)
-        with open(f"{folder}/count.pdf", "rb") as file:
-            return file.read().decode("latin1")
-
-
-def read_lines(pdf):
-    """The lines of text, from the top of the first sheet to the foot of the last."""
-    objects = dict(re.findall(r"(\d+) 0 obj\n(.*?)\nendobj", pdf, re.S))
-
-    def stream(owner, key):
-        body = objects[re.search(rf"/{key} (\d+) 0 R", owner)[1]]
-        return zlib.decompress(body.split("stream\n", 1)[1].encode("latin1")).decode("latin1")
-
-    def letters(font):
-        table, found = stream(font, "ToUnicode").split("endcodespacerange")[1], {}
-        for first, last, letter in re.findall(r"^<(\w+)>(?: <(\w+)>)? <(\w{4})\w*>$", table, re.M):
-            for step in range(int(last or first, 16) - int(first, 16) + 1):
-                found[f"{int(first, 16) + step:04X}"] = chr(int(letter, 16) + step)
-        return found
-
-    lines = {}
-    for sheet, page in enumerate(it for it in objects.values() if it.startswith("<</Type /Page\n")):
-        fonts = {name: letters(objects[at]) for name, at in re.findall(r"(/F\d+) (\d+) 0 R", page)}
-
-        # Only heights matter, so a transform is kept as its vertical scale and shift.
-        scale, shift, saved = 1.0, 0.0, []
-        for *operands, operator in filter(None, map(str.split, stream(page, "Contents").split("\n"))):
-            if operator == "q":
-                saved.append((scale, shift))
-            elif operator == "Q":
-                scale, shift = saved.pop()
-            elif operator == "cm":
-                scale, shift = scale * float(operands[3]), shift + scale * float(operands[5])
-            elif operator == "Tf":
-                font = fonts[operands[0]]
-            elif operator == "Tm":
-                line = (sheet, -round(shift + scale * float(operands[5])))
-                lines[line] = lines.get(line, "") + " "
-            elif operator == "Tj":
-                lines[line] += "".join(font.get(it, "?") for it in re.findall(r"\w{4}", operands[-1]))
-    return [" ".join(lines[line].split()) for line in sorted(lines)]
 
 
 def allied_in_pairs(alliances):
