@@ -14,6 +14,23 @@ test "the page opens on a counted example" {
   expect tab.is_visible("15 awarded + 0 awaiting a tie-break = 15 available")
 }
 
+test "the example in README.md comes out as it's shown there" {
+  tab = open_tab("/")
+  tab.click("New count")
+  tab.type("Seats to fill", "5")
+  for row, (name, votes) in [("Nord", "2600"), ("Ost", "1700"), ("Süd", "700")] {
+    tab.type("Name of list {row + 1}", name)
+    tab.type("Votes for list {row + 1}", votes)
+  }
+
+  expect legend(tab) == "Nord 3, Ost 2, Süd 0"
+  expect tab.texts(css(".margins td:last-child")) == ["+801", "+901", "+151"]
+  expect tab.is_visible("Clear: it takes an error of 150 votes to change the result.")
+  expect tab.has_text(css(".verdict"), "With 150 more, Süd would catch up with Ost for a seat.")
+  tab.type("Votes for list 3", "851")
+  expect legend(tab) == "Nord 3, Ost 1, Süd 1"
+}
+
 test "the seats follow the alliances, the method and the size of the council" {
   tab = open_tab("/")
   tab.type("Alliance of list 2", "–")
